@@ -1,0 +1,3 @@
+// Grades transcribed or recognized text against references with optional and alternative wording.
+
+pub module
