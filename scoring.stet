@@ -1,3 +1,7 @@
 // Grades transcribed or recognized text against references with optional and alternative wording.
 
 pub module
+
+part reference, notation
+
+import unicode

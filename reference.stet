@@ -1,0 +1,33 @@
+// A reference, as a graph of the readings that it permits.
+
+part of scoring
+
+// Each node stands for a set of readings, which it builds from those of earlier nodes. So the graph
+// is as large as the reference's text, though 50 optional words give 2^50 readings.
+type Node =
+  | start               // Just the empty reading.
+  | token(Size, Text)   // Each reading of that node, followed by this token.
+  | either(Size, Size)  // The readings of both nodes.
+
+// The right answer for one item. It permits one or more readings, each a sequence of tokens.
+pub type Reference { nodes: List<Node>, end: Size } where end < nodes.size and links_back(nodes)
+
+fn links_back(nodes: [Node]) -> Bool {
+  every at, node in nodes {
+    match node {
+      :start => true
+      :token(from, _) => from < at
+      :either(left, right) => left < at and right < at
+    }
+  }
+}
+
+// Makes a reference whose only reading is these tokens. No character in them is special.
+pub fn Reference.exact(tokens: [Text]) -> Reference {
+  var nodes: List<Node> = [:start]
+  for at, token in tokens { nodes.push(:token(at, token)) }
+  Reference { nodes, end: tokens.size }
+}
+
+// Splits an output at whitespace, to grade it against a reference from `Reference.words`.
+pub fn words(text: Str) -> List<Text> { unicode.words(text).map(word => Text(word)) }
