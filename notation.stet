@@ -25,11 +25,23 @@ pub NotationError is Shown {
 
 // Reads a reference whose tokens are words, such as "(well) it [is not | isn't] late". Groups can
 // be nested, an alternative can be empty, and a backslash makes any of ( ) [ ] | \ literal.
-pub fn Reference.words(text: Str) -> Reference fails NotationError {
+pub fn Reference.words(text: Str) -> Reference fails NotationError { parse(text, :word) }
+
+// Reads a reference whose tokens are characters, in the same notation. Here a bracket may split a
+// word, as in "colo(u)r". Each reading is split as `characters` splits an output, so "a (b) c" has
+// one space if the b is left out.
+pub fn Reference.characters(text: Str) -> Reference fails NotationError { parse(text, :character) }
+
+type Unit = word | character
+
+fn parse(text: Str, unit: Unit) -> Reference fails NotationError {
   var builder = Builder {}
   for (at, piece) in scan(text) {
     match piece {
-      :letters(letters) => builder.add_word(letters, at)
+      :letters(letters) => match unit {
+        :word => builder.add_word(letters, at)
+        :character => for char in letters.chars { builder.add_character(char) }
+      }
       :space => builder.add_space()
       :open(bracket) => builder.open(bracket, at)
       :bar => builder.next_alternative(at)
@@ -106,6 +118,13 @@ fn Builder.add_word(edit self, word: Str, at: Size) fails NotationError {
   if @ends.touching is not none { fail NotationError { fault: :split_word, at } }
   from = @join_all(@ends)
   @ends = Ends { touching: @add(:token(from, word)) }
+}
+
+// A space only becomes a token here, once it's known to stand between two characters.
+fn Builder.add_character(edit self, char: Char) {
+  if @ends.spaced is some(spaced) { @ends.spaced = @add(:token(spaced, " ")) }
+  from = @join_all(@ends)
+  @ends = Ends { touching: @add(:token(from, "{char}")) }
 }
 
 fn Builder.add_space(edit self) {

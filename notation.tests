@@ -74,9 +74,30 @@ test "a written reference has the readings that the model lists" (phrase: Phrase
   expect has_readings(Reference.words(write(phrase)), expected)
 }
 
-test "any text is read, or refused at a place inside it" (text: Text) {
-  _ = Reference.words(text) catch error {
+test "any text is read, or refused at a place inside it" (text: Text, unit: Unit) {
+  _ = parse(text, unit) catch error {
     expect error.at < text.size
     return
   }
+}
+
+test "characters are code points, with one space between words" {
+  expect characters(" né \n e ") == ["n", "é", " ", "e"]
+  expect has_readings(Reference.characters(" né \n e "), ["n/é/ /e"])
+}
+
+test "by characters, a bracket can split a word" {
+  expect has_readings(Reference.characters("o(u)r"), ["o/r", "o/u/r"])
+  expect has_readings(Reference.characters("天[气|候]好"), ["天/气/好", "天/候/好"])
+  expect has_readings(Reference.characters("a( )b"), ["a/b", "a/ /b"])
+}
+
+test "by characters, a word that's left out leaves no space behind" {
+  expect has_readings(Reference.characters("a (b) c"), ["a/ /c", "a/ /b/ /c"])
+  expect has_readings(Reference.characters("(a) (b)"), ["", "a", "b", "a/ /b"])
+}
+
+test "by characters, the readings are the model's, split like outputs" (phrase: Phrase) {
+  expected = expand(phrase).map(reading => characters(reading.join(" ")).join("/"))
+  expect has_readings(Reference.characters(write(phrase)), expected)
 }

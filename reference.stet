@@ -31,3 +31,9 @@ pub fn Reference.exact(tokens: [Text]) -> Reference {
 
 // Splits an output at whitespace, to grade it against a reference from `Reference.words`.
 pub fn words(text: Str) -> List<Text> { unicode.words(text).map(word => Text(word)) }
+
+// Splits an output into Unicode code points, to grade it against a reference from
+// `Reference.characters`. Whitespace between two words is one space, and at the ends it's dropped.
+pub fn characters(text: Str) -> List<Text> {
+  unicode.words(text).join(" ").char_list().map(char => "{char}")
+}
