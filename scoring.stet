@@ -2,6 +2,6 @@
 
 pub module
 
-part reference, notation
+part reference, notation, counts, alignment, search
 
 import unicode

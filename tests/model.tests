@@ -57,3 +57,43 @@ fn combinations(places: [List<List<Text>>]) -> List<List<Text>> {
 }
 
 pub fn spell(words: [Word]) -> List<Text> { words.map(word => Text(word.name)) }
+
+pub data Tally { matches: Int = 0, substitutions: Int = 0, omissions: Int = 0, extras: Int = 0 }
+
+// The tally of the most favorable alignment, found by trying each reading in turn.
+pub fn best_tally(readings: [List<Text>], output: [Text]) -> Tally {
+  most_favorable(readings.map(reading => edit_tally(reading, output)))
+}
+
+fn most_favorable(tallies: [Tally]) -> Tally {
+  best = tallies.min_by(tally => {
+    errors = tally.substitutions + tally.omissions + tally.extras
+    length = tally.matches + tally.substitutions + tally.omissions
+    (errors, -length, -tally.matches)
+  })
+
+  best else panic("there's always a reading")
+}
+
+// The textbook's edit distance, with a whole tally in each cell.
+fn edit_tally(reading: [Text], output: [Text]) -> Tally {
+  var row = List.filled_by(output.size + 1, extras => Tally { extras })
+  for expected in reading {
+    var next: List<Tally> = [Tally { omissions: row[0].omissions + 1 }]
+    for at, produced in output {
+      paired = if expected == produced {
+        Tally { ..row[at], matches: row[at].matches + 1 }
+      } else {
+        Tally { ..row[at], substitutions: row[at].substitutions + 1 }
+      }
+
+      omitted = Tally { ..row[at + 1], omissions: row[at + 1].omissions + 1 }
+      extra = Tally { ..next[at], extras: next[at].extras + 1 }
+      next.push(most_favorable([paired, omitted, extra]))
+    }
+
+    row = next
+  }
+
+  row[output.size]
+}

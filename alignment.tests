@@ -1,0 +1,73 @@
+import ./tests/model { Phrase, Tally, Word, best_tally, expand, spell, write }
+
+fn aligned(reference: Str, output: Str) -> Alignment {
+  Reference.words(reference).align(words(output))
+}
+
+test "each kind of step is found and counted" {
+  alignment = aligned("the cat sat on a mat", "cat sit on a red mat")
+  expect alignment.steps == [
+    :omitted("the"),
+    :matched("cat"),
+    :substituted("sat", "sit"),
+    :matched("on"),
+    :matched("a"),
+    :extra("red"),
+    :matched("mat"),
+  ]
+
+  expect alignment.counts() == Counts { matches: 4, substitutions: 1, omissions: 1, extras: 1 }
+  expect alignment.counts().error_rate() == 0.5
+}
+
+test "case and punctuation count" {
+  expect aligned("Yes, sir", "yes sir.").counts().errors() == 2
+}
+
+test "the reading with the fewest errors is chosen, even if another has a lower rate" {
+  expect aligned("[a | b c d e f]", "b c").reading() == ["a"]
+}
+
+test "of readings with as many errors, the longest is chosen" {
+  expect aligned("a (uh) b", "a oh b").reading() == ["a", "uh", "b"]
+  expect aligned(each("[a | a b c]", "[a b c | a]"), "a b").reading() == ["a", "b", "c"]
+}
+
+test "of alignments with as many errors and as long a reading, matches decide" {
+  expect aligned("a b", "b c").counts() == Counts { matches: 1, omissions: 1, extras: 1 }
+}
+
+test "if two alternatives are equally good, the first is chosen" {
+  expect aligned("[grey | gray]", "green").steps == [:substituted("grey", "green")]
+}
+
+test "either side can be empty" {
+  expect aligned("(uh)", "").counts().error_rate() == 0.0
+  expect aligned("a b", "").counts() == Counts { omissions: 2 }
+  expect aligned("", "a b c").counts().error_rate() == 3.0
+}
+
+test "a reference with 2^200 readings is aligned without listing them" {
+  expect aligned("[a | b] (uh) ".repeat(100), "b a uh ".repeat(50)).counts()
+    == Counts { matches: 150 }
+}
+
+test "every permitted reading has no errors" (phrase: Phrase) {
+  by_words = Reference.words(write(phrase))
+  by_characters = Reference.characters(write(phrase))
+  for reading in expand(phrase) {
+    expect by_words.align(reading).counts() == Counts { matches: reading.size }
+    expect by_characters.align(characters(reading.join(" "))).counts().errors() == 0
+  }
+}
+
+test "an alignment is as good as the model's best" (phrase: Phrase, said: List<Word>) {
+  output = spell(said)
+  readings = expand(phrase)
+  alignment = Reference.words(write(phrase)).align(output)
+  expect readings.has(alignment.reading()) and alignment.output() == output
+
+  Counts { matches, substitutions, omissions, extras } = alignment.counts()
+  expect Tally { matches, substitutions, omissions, extras } == best_tally(readings, output)
+  expect matches + substitutions + omissions == alignment.reading().size
+}

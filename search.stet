@@ -1,0 +1,151 @@
+// Finds the best alignment by dynamic programming. This is the usual table for edit distance, but
+// with a row for each node of the reference's graph, so the readings are never listed.
+//
+// The cell in column j of a node's row is about the best alignment of the output's first j tokens
+// with any of that node's readings.
+
+part of scoring
+
+// What each kind of step adds to an alignment's score. An extra adds nothing.
+type Gains { matched: Int, substituted: Int, omitted: Int }
+
+// One number ranks alignments by three things. Apart from a constant, a score comes to
+//     matches + per_token * length - per_error * errors
+// where a token outweighs any number of matches, and an error outweighs any reading.
+fn Gains.new(node_count: Size, output_size: Size) -> Gains {
+  per_token = output_size + 1
+  per_error = per_token * node_count
+  Gains {
+    matched: per_error + per_token + 1,
+    substituted: per_token,
+    omitted: per_token - per_error,
+  }
+}
+
+// How a cell's best alignment ends. A token's row has the first three, and an `either` node's row
+// says which side it came from.
+type Move = pair | omit | extra | left | right
+
+type Row { scores: List<Int>, moves: List<Move> }
+
+fn best_steps(reference: Reference, output: [Text]) -> List<Step> {
+  gains = Gains(reference.nodes.size, output.size)
+  moves = best_moves(reference.nodes, output, gains)
+  trace_back(reference, output, moves)
+}
+
+// Fills the table. A row's scores are dropped after their last use, so just its moves are kept.
+fn best_moves(nodes: [Node], output: [Text], gains: Gains) -> List<List<Move>> {
+  ids = TokenIds(output)
+  last_use = last_uses(nodes)
+  var scores = List<List<Int>>(), moves = List<List<Move>>()
+  for at, node in nodes {
+    row = match node {
+      :start => start_row(output.size)
+      :token(from, token) => token_row(scores[from], ids.find(token), ids.of_output, gains)
+      :either(left, right) => either_row(scores[left], scores[right])
+    }
+
+    for input in node.inputs() {
+      if last_use[input] == at { scores[input] = [] }
+    }
+
+    scores.push(row.scores)
+    moves.push(row.moves)
+  }
+
+  moves
+}
+
+fn Node.inputs(self) -> List<Size> {
+  match self {
+    :start => []
+    :token(from, _) => [from]
+    :either(left, right) => [left, right]
+  }
+}
+
+// For each node, the last one that's built from it.
+fn last_uses(nodes: [Node]) -> List<Int> {
+  var last_use = List.filled(nodes.size, 0)
+  for at, node in nodes {
+    for input in node.inputs() { last_use[input] = at }
+  }
+
+  last_use
+}
+
+fn start_row(output_size: Size) -> Row {
+  Row { scores: List.filled(output_size + 1, 0), moves: List.filled(output_size + 1, Move.extra) }
+}
+
+fn token_row(above: [Int], id: Int, output_ids: [Int], gains: Gains) -> Row {
+  var score = above[0] + gains.omitted
+  var scores = List.filled(above.size, score), moves = List.filled(above.size, Move.omit)
+  for column in 1..above.size {
+    gain = if output_ids[column - 1] == id { gains.matched } else { gains.substituted }
+    paired = above[column - 1] + gain
+    omitted = above[column] + gains.omitted
+    score = max(score, max(paired, omitted))
+    scores[column] = score
+    moves[column] = if score == paired { :pair } else if score == omitted { :omit } else { :extra }
+  }
+
+  Row { scores, moves }
+}
+
+fn either_row(left: [Int], right: [Int]) -> Row {
+  Row {
+    scores: List.filled_by(left.size, column => max(left[column], right[column])),
+    moves: List.filled_by(left.size, column => {
+      if left[column] >= right[column] { Move.left } else { Move.right }
+    }),
+  }
+}
+
+// Follows the moves from the table's last cell to its first.
+fn trace_back(reference: Reference, output: [Text], moves: [List<Move>]) -> List<Step> {
+  var steps = List<Step>(), at = reference.end, column = output.size
+  loop {
+    decreases at + column
+
+    match (reference.nodes[at], moves[at][column]) {
+      (:start, _) if column == 0 => break
+      (_, :extra) => {
+        column -= 1
+        steps.push(:extra(output[column]))
+      }
+      (:token(from, token), :pair) => {
+        column -= 1
+        steps.push(pair(token, output[column]))
+        at = from
+      }
+      (:token(from, token), :omit) => {
+        steps.push(:omitted(token))
+        at = from
+      }
+      (:either(from, _), :left) | (:either(_, from), :right) => at = from
+      else => panic("a row only has the moves of its kind of node")
+    }
+  }
+
+  steps.reverse()
+  steps
+}
+
+fn pair(expected: Text, produced: Text) -> Step {
+  if expected == produced { :matched(expected) } else { :substituted(expected, produced) }
+}
+
+// Numbers the output's tokens, so that the inner loop compares no text. A token's id is the place
+// where it first occurs.
+type TokenIds { by_token: Map<Text, Int>, of_output: List<Int> }
+
+fn TokenIds.new(output: [Text]) -> TokenIds {
+  var by_token = Map<Text, Int>(), of_output = List<Int>()
+  for at, token in output { of_output.push(by_token.get_or_insert(token, at)) }
+  TokenIds { by_token, of_output }
+}
+
+// A token that isn't in the output gets an id that matches nothing.
+fn TokenIds.find(self, token: Text) -> Int { @by_token.get(token) else -1 }
