@@ -20,3 +20,12 @@ pub fn Counts.error_rate(self) -> F64 { rate(@errors(), @length()) }
 // Silence is a normal thing to test, so empty readings need a rate too. They count as one token,
 // which gives a silent output 0, and still ranks the others by their extras.
 fn rate(errors: Int, length: Int) -> F64 { F64(errors) / F64(max(length, 1)) }
+
+pub fn Counts.plus(self, other: Counts) -> Counts {
+  Counts {
+    matches: @matches + other.matches,
+    substitutions: @substitutions + other.substitutions,
+    omissions: @omissions + other.omissions,
+    extras: @extras + other.extras,
+  }
+}

@@ -158,7 +158,7 @@ fn Builder.close(edit self, bracket: Bracket, at: Size) fails NotationError {
 fn Builder.finish(take self) -> Reference fails NotationError {
   if @groups.last() is some(group) { fail NotationError { fault: :unclosed, at: group.at } }
   end = @join_all(@ends)
-  Reference { nodes: @nodes, end }
+  Reference { nodes: @nodes, end }  // allow(slow-guard): it's one pass for each reference
 }
 
 fn Builder.merge(edit self, a: Ends, b: Ends) -> Ends {

@@ -2,6 +2,6 @@
 
 pub module
 
-part reference, notation, counts, alignment, search
+part reference, notation, counts, alignment, search, grade
 
 import unicode
