@@ -2,6 +2,6 @@
 
 pub module
 
-part reference, notation, counts, alignment, search, grade
+part reference, notation, counts, alignment, search, grade, overlap
 
 import unicode

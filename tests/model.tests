@@ -97,3 +97,18 @@ fn edit_tally(reading: [Text], output: [Text]) -> Tally {
 
   row[output.size]
 }
+
+// Each fragment is shared as many times as it occurs on the side that has fewer.
+pub fn shared_fragments(reading: [Text], output: [Text], size: Int) -> Int {
+  expected = runs(reading, size)
+  produced = runs(output, size)
+  Set.of(expected).keys().sum(run => {
+    min(expected.count(other => other == run), produced.count(other => other == run))
+  })
+}
+
+pub fn runs(tokens: [Text], size: Int) -> List<Text> {
+  var found = List<Text>()
+  for end in size..=tokens.size { found.push(tokens[end - size..end].join(" ")) }
+  found
+}

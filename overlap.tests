@@ -1,0 +1,51 @@
+import ./tests/helpers { graded }
+import ./tests/model { Phrase, Word, expand, runs, shared_fragments, spell, write }
+
+test "fragments are shared with the chosen reading" {
+  overlap = graded([("the (big) cat sat down now", "the cat sat")]).overlap(2)
+  expect overlap == Overlap { shared: 2, in_readings: 4, in_outputs: 2 }
+  expect overlap.precision() == 1.0 and overlap.recall() == 0.5 and overlap.f_score() == 2.0 / 3.0
+}
+
+test "repeating a fragment gains nothing" {
+  expect graded([("the cat on the mat", "the the the the")]).overlap(1).shared == 2
+}
+
+test "a fragment that has moved is still shared" {
+  expect graded([("a b c d", "c d a b")]).overlap(2).shared == 2
+}
+
+test "counts are summed, and no fragment crosses from one item to another" {
+  expect graded([("a b", "c d"), ("c d e", "c d e"), ("a", "b")]).overlap(2)
+    == Overlap { shared: 2, in_readings: 3, in_outputs: 3 }
+}
+
+test "tokens that contain spaces aren't run together" {
+  expect Reference.exact(["a b", "c"]).align(["a", "b c"]).overlap(2).shared == 0
+}
+
+test "with no fragments there are no rates" {
+  overlap = graded([("a b", "a b")]).overlap(each(3, Int.max_value()))
+  expect overlap == Overlap {}
+  expect overlap.precision() is none and overlap.recall() is none and overlap.f_score() is none
+}
+
+type ShortSize = Int where 1 <= it <= 4
+
+test "a permitted reading shares all of its fragments" (phrase: Phrase, size: ShortSize) {
+  reference = Reference.words(write(phrase))
+  for reading in expand(phrase) {
+    count = runs(reading, size).size
+    expect reference.align(reading).overlap(size)
+      == Overlap { shared: count, in_readings: count, in_outputs: count }
+  }
+}
+
+test "the counts are the model's" (meant: List<Word>, said: List<Word>, size: ShortSize) {
+  (reading, output) = (spell(meant), spell(said))
+  expect Reference.exact(reading).align(output).overlap(size) == Overlap {
+    shared: shared_fragments(reading, output, size),
+    in_readings: runs(reading, size).size,
+    in_outputs: runs(output, size).size,
+  }
+}
