@@ -2,6 +2,7 @@
 
 pub module
 
-part reference, notation, counts, alignment, search, grade, overlap
+part reference, notation, counts, alignment, search, grade, overlap, resampling
 
+import random
 import unicode
