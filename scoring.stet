@@ -2,7 +2,7 @@
 
 pub module
 
-part reference, notation, counts, alignment, search, grade, overlap, resampling
+part reference, notation, counts, alignment, search, grade, overlap, resampling, comparison
 
 import random
 import unicode

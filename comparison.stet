@@ -1,0 +1,68 @@
+// Whether one system reliably beats another on the same collection.
+
+part of scoring
+
+pub type Verdict =
+  | first_wins
+  | second_wins
+  | too_close      // Resampling doesn't confirm a lead.
+  | too_few_items  // It does, but the lead rests on so few items that it could be luck.
+
+pub type Comparison {
+  pub readonly first: Grade,
+  pub readonly second: Grade,
+  pub readonly resampling: Resampling,
+  pub readonly interval: Interval,
+
+  // The number of items on which one system made more errors than the other.
+  pub readonly differing_items: Size,
+}
+
+// Grades two systems' outputs, and resamples the items to see how far their rates could differ.
+// It takes the references and not two grades, so that the items are sure to be the same ones.
+pub fn compare(
+  references: [Reference],
+  first_outputs: [List<Text>],
+  second_outputs: [List<Text>],
+  resampling: Resampling = Resampling {},
+) -> Comparison fails SizeMismatch {
+  first = grade(references, first_outputs)
+  second = grade(references, second_outputs)
+  items = List.filled_by(references.size, at => {
+    Pair { first: first.alignments[at].counts(), second: second.alignments[at].counts() }
+  })
+
+  Comparison {
+    first,
+    second,
+    resampling,
+    interval: resampled_interval(items, resampling),
+    differing_items: items.count(item => item.first.errors() != item.second.errors()),
+  }
+}
+
+// The first system's error rate minus the second's, on the collection itself.
+pub fn Comparison.difference(self) -> F64 { @first.error_rate() - @second.error_rate() }
+
+// A system wins if it has the lower error rate, the whole interval is on its side of a tie, and
+// enough items tell the two apart.
+pub fn Comparison.verdict(self) -> Verdict {
+  first_leads = @interval.high < 0.0 and @first.error_rate() < @second.error_rate()
+  second_leads = @interval.low > 0.0 and @second.error_rate() < @first.error_rate()
+  if not first_leads and not second_leads { return :too_close }
+  if @differing_items < items_needed(@resampling.confidence) { return :too_few_items }
+  if first_leads { :first_wins } else { :second_wins }
+}
+
+// Resampling can't show variation that the collection lacks, so with one item every lead looks
+// certain. Between equally good systems, n differing items all favor the same one with a chance of
+// 2 / 2^n. This is the least n for which that's within the risk that the confidence allows.
+table items_needed(confidence: Percent) -> Int {
+  1..=50  => 2
+  51..=75 => 3
+  76..=87 => 4
+  88..=93 => 5
+  94..=96 => 6
+  97..=98 => 7
+  else    => 8
+}

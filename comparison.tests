@@ -1,0 +1,91 @@
+import random
+
+type Errors = Int where 0 <= it <= 3
+
+const quick = Resampling { draws: 200 }
+
+// Compares systems that get this many of each item's three words wrong.
+fn compared(errors: [(Errors, Errors)], resampling: Resampling = Resampling {}) -> Comparison {
+  outputs = ["a b c", "x b c", "x y c", "x y z"].map(text => words(text))
+  references = List.filled(errors.size, Reference.words("a b c"))
+  first = errors.map(item => outputs[item.0])
+  compare(references, first, errors.map(item => outputs[item.1]), resampling)
+}
+
+fn items(count: Size, first: Errors, second: Errors) -> List<(Errors, Errors)> {
+  List.filled(count, (first, second))
+}
+
+test "a steady lead wins" {
+  result = compared(items(15, 0, 1) + items(3, 1, 0) + items(12, 2, 2))
+  expect result.first.counts.errors() == 27 and result.second.counts.errors() == 39
+  expect result.differing_items == 18
+  expect result.interval.low < result.difference() < result.interval.high < 0.0
+  expect result.verdict() == :first_wins
+}
+
+test "a narrow lead doesn't win" {
+  result = compared(items(11, 0, 1) + items(9, 1, 0))
+  expect result.difference() < 0.0 and result.verdict() == :too_close
+}
+
+test "an interval that ends at a tie doesn't exclude it" {
+  result = compared(items(8, 0, 1) + items(8, 1, 1))
+  expect result.verdict() == :first_wins
+  expect Comparison { ..result, interval: Interval { low: -0.3, high: 0.0 } }.verdict()
+    == :too_close
+}
+
+test "a system doesn't beat itself, and nobody wins an empty collection" {
+  result = compared(items(each(0, 30), 1, 1))
+  expect result.interval == Interval { low: 0.0, high: 0.0 } and result.verdict() == :too_close
+}
+
+test "a lead on fewer than six items isn't enough at 95%" {
+  expect compared(items(each(1..=5), 3, 0)).verdict() == :too_few_items
+  expect compared(items(5, 3, 0) + items(50, 1, 1)).verdict() == :too_few_items
+  expect compared(items(6, 3, 0)).verdict() == :second_wins
+}
+
+test "saying the optional words isn't enough to win" {
+  references = List.filled(20, Reference.words("(well) a b"))
+  result = compare(references, List.filled(20, words("well a x")), List.filled(20, words("a x")))
+  expect result.interval.high < 0.0 and result.verdict() == :too_few_items
+}
+
+test "the items that are needed make a clean sweep unlikely enough" {
+  for confidence in 1..=99 {
+    outcomes = Int(2).pow(items_needed(confidence))
+    expect 200 <= outcomes * (100 - confidence) < 400
+  }
+}
+
+test "both systems need an output for each reference" {
+  (references, outputs) = ([Reference.words("a")], [words("a")])
+  expect compare(references, [], outputs) fails SizeMismatch { references: 1, outputs: 0 }
+  expect compare(references, outputs, []) fails SizeMismatch { references: 1, outputs: 0 }
+}
+
+test "swapping the systems mirrors the result" (errors: List<(Errors, Errors)>, seed: Int) {
+  forward = compared(errors, Resampling { ..quick, seed })
+  backward = compared(errors.map(item => (item.1, item.0)), Resampling { ..quick, seed })
+  expect backward.interval == Interval { low: -forward.interval.high, high: -forward.interval.low }
+  expect backward.verdict() == match forward.verdict() {
+    :first_wins => Verdict.second_wins
+    :second_wins => Verdict.first_wins
+    else => forward.verdict()
+  }
+}
+
+test "between equally good systems, a winner is named about one time in twenty" {
+  var rng = random.new(7), winners = 0
+  for seed in 0..400 {
+    var errors = List<(Errors, Errors)>()
+    for _ in 0..50 { errors.push((rng.below(4), rng.below(4))) }
+    verdict = compared(errors, Resampling { ..quick, seed }).verdict()
+    if verdict is :first_wins | :second_wins { winners += 1 }
+  }
+
+  // 20 are expected, with a standard deviation of 4.4.
+  expect 7 <= winners <= 33
+}
