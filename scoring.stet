@@ -2,7 +2,7 @@
 
 pub module
 
-part reference, notation, counts, alignment, search, grade, overlap, resampling, comparison
+part reference, notation, counts, alignment, search, grade, overlap, resampling, comparison, report
 
 import random
 import unicode

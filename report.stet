@@ -1,0 +1,115 @@
+// Plain-text reports, for people to read.
+
+part of scoring
+
+// Reports cover fragments up to this size, as is usual. `Grade.overlap` takes any size.
+const longest_reported_fragment = 4
+
+// The counts, the error rate, the fragment overlap, and up to `listed` mistakes of each kind.
+pub fn Grade.report(self, listed: Size = 10) -> Text {
+  paragraphs([figures(labels(), [@column()])] + @mistakes(listed, ""))
+}
+
+// The verdict, both systems' figures side by side, and up to `listed` mistakes of each kind.
+pub fn Comparison.report(
+  self,
+  first_name: Str = "A",
+  second_name: Str = "B",
+  listed: Size = 10,
+) -> Text {
+  columns = [[Text(first_name)] + @first.column(), [Text(second_name)] + @second.column()]
+  paragraphs(
+    [@conclusion(first_name, second_name), figures([Text("")] + labels(), columns)]
+      + @first.mistakes(listed, " by {first_name}")
+      + @second.mistakes(listed, " by {second_name}")
+  )
+}
+
+fn Comparison.conclusion(self, first_name: Str, second_name: Str) -> Text {
+  verdict = match @verdict() {
+    :first_wins => "{first_name} reliably beats {second_name}."
+    :second_wins => "{second_name} reliably beats {first_name}."
+    :too_close => "No winner: resampling shows no reliable difference."
+    :too_few_items =>
+      "No winner: the numbers of errors differ on {@differing_items.with_noun("item", "items")}, "
+        + "and at least {items_needed(@resampling.confidence)} are needed."
+  }
+
+  """
+    {verdict}
+    Error rate of {first_name} minus {second_name}: {hundredths(@difference())} points
+    {@resampling.confidence}% interval: {hundredths(@interval.low)} to {hundredths(@interval.high)}
+    Resampled {@resampling.draws} times, with seed {@resampling.seed}
+    """
+}
+
+// The labels for the rows of `Grade.column`.
+fn labels() -> List<Text> {
+  var rows: List<Text> = [
+    "Items", "Reading length", "Matches", "Substitutions", "Omissions", "Extras", "Error rate",
+  ]
+
+  for size in 1..=longest_reported_fragment {
+    rows.extend(["Shared {size}-token fragments", "  precision", "  recall"])
+  }
+
+  rows
+}
+
+fn Grade.column(self) -> List<Text> {
+  var cells: List<Text> = [
+    "{@alignments.size}",
+    "{@counts.length()}",
+    "{@counts.matches}",
+    "{@counts.substitutions}",
+    "{@counts.omissions}",
+    "{@counts.extras}",
+    percent(@error_rate()),
+  ]
+
+  for size in 1..=longest_reported_fragment {
+    overlap = @overlap(size)
+    cells.extend(["{overlap.shared}", percent(overlap.precision()), percent(overlap.recall())])
+  }
+
+  cells
+}
+
+fn figures(labels: [Text], columns: [List<Text>]) -> Text {
+  rows = List.filled_by(labels.size, row => [labels[row]] + columns.map(column => column[row]))
+  unicode.format_table(rows, [:left, :right, :right])
+}
+
+// Returns a paragraph for each kind of mistake that was made.
+fn Grade.mistakes(self, listed: Size, by_whom: Str) -> List<Text> {
+  lists = [
+    ("confusions", @confusions().first_items(listed).map(confusion_row)),
+    ("omissions", @omitted_tokens().first_items(listed).map(token_count_row)),
+    ("extras", @extra_tokens().first_items(listed).map(token_count_row)),
+  ]
+
+  lists
+    .filter(((_, rows)) => not rows.is_empty())
+    .map(
+      ((kind, rows)) => "Commonest {kind}{by_whom}\n{unicode.format_table(rows, [:left, :right])}"
+    )
+}
+
+// Tokens are quoted, since one may be a space. The empty cell indents the row.
+fn confusion_row(entry: Confusion) -> List<Text> {
+  ["", "{entry.count}", "\"{entry.expected}\" -> \"{entry.produced}\""]
+}
+
+fn token_count_row(entry: TokenCount) -> List<Text> { ["", "{entry.count}", "\"{entry.token}\""] }
+
+fn paragraphs(texts: [Text]) -> Text { texts.map(text => text.trim_end()).join("\n\n") }
+
+fn percent(ratio: F64?) -> Text { "{hundredths(ratio else return "n/a")}%" }
+
+// Writes 0.25 as 25.00. A small value gets more places, since 0.00 would look like a tie or a
+// perfect score.
+fn hundredths(ratio: F64) -> Text {
+  value = 100.0 * ratio
+  places = if value == 0.0 { 2 } else { (-value.abs().log10()).ceil().to_int_clamped(2, 17) }
+  value.to_fixed(places)
+}
