@@ -1,0 +1,56 @@
+// Runs the package at the sizes of real test sets. The mistakes are planted far apart, so the
+// right counts are known.
+import scoring { Counts, Reference }
+
+data Item { reference: Reference, perfect: List<Text>, flawed: List<Text> }
+
+// Each block of ten words has an optional one and an alternative. The flawed output has one
+// substitution, one omission and one extra in each.
+fn item(number: Int, blocks: Int) -> Item {
+  var reference = "", perfect = "", flawed = ""
+  for block in 0..blocks {
+    word = "w{(number + block) % 5000}"
+    reference.add("{word} (um) a b [c d | e] f g h i j ")
+    perfect.add("{word} um a b e f g h i j ")
+    flawed.add("x a b c d f h i y j ")
+  }
+
+  Item {
+    reference: Reference.words(reference),
+    perfect: scoring.words(perfect),
+    flawed: scoring.words(flawed),
+  }
+}
+
+fn flawed_counts(blocks: Size) -> Counts {
+  Counts { matches: 8 * blocks, substitutions: blocks, omissions: blocks, extras: blocks }
+}
+
+fn check_long_item() {
+  // About an hour of speech.
+  long = item(0, 1000)
+  counts = long.reference.align(long.flawed).counts()
+  if counts != flawed_counts(1000) { panic("the long item has the wrong counts: {counts}") }
+}
+
+fn check_large_collection() {
+  items = List.filled_by(20_000, number => item(number, 2))
+  comparison = scoring.compare(
+    items.map(each => each.reference),
+    items.map(each => each.perfect),
+    items.map(each => each.flawed),
+  )
+
+  report = comparison.report()
+  is_right = comparison.first.counts == Counts { matches: 400_000 }
+    and comparison.second.counts == flawed_counts(40_000)
+    and report.starts_with("A reliably beats B.")
+  if not is_right {
+    panic("the large collection has the wrong report:\n{report}")
+  }
+}
+
+fn main() {
+  check_long_item()
+  check_large_collection()
+}
