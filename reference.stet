@@ -22,6 +22,24 @@ fn links_back(nodes: [Node]) -> Bool {
   }
 }
 
+// Whether these tokens are one of the reference's readings. This is what the graph means.
+pub spec fn Reference.permits(self, tokens: [Text]) -> Bool { reads(@nodes, @end, tokens) }
+
+spec fn reads(nodes: [Node], at: Int, tokens: [Text]) -> Bool {
+  decreases at
+
+  if not 0 <= at < nodes.size { return false }
+  match nodes[at] {
+    :start => tokens.size == 0
+    :token(from, token) => from < at
+      and tokens.size > 0
+      and tokens[tokens.size - 1] == token
+      and reads(nodes, from, tokens[..tokens.size - 1])
+    :either(left, right) =>
+      left < at and right < at and (reads(nodes, left, tokens) or reads(nodes, right, tokens))
+  }
+}
+
 // Makes a reference whose only reading is these tokens. No character in them is special.
 pub fn Reference.exact(tokens: [Text]) -> Reference {
   var nodes: List<Node> = [:start]

@@ -3,6 +3,7 @@
 pub module
 
 part reference, notation, counts, alignment, search, grade, overlap, resampling, comparison, report
+part proofs/search
 
 import random
 import unicode

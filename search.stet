@@ -13,6 +13,8 @@ type Gains { matched: Int, substituted: Int, omitted: Int }
 //     matches + per_token * length - per_error * errors
 // where a token outweighs any number of matches, and an error outweighs any reading.
 fn Gains.new(node_count: Size, output_size: Size) -> Gains {
+  claim are_gains_for(result, node_count, output_size)
+
   per_token = output_size + 1
   per_error = per_token * node_count
   Gains {
@@ -29,24 +31,79 @@ type Move = pair | omit | extra | left | right
 type Row { scores: List<Int>, moves: List<Move> }
 
 fn best_steps(reference: Reference, output: [Text]) -> List<Step> {
+  claim reference.is_alignment(output, result)
+  claim every step in result { is_labeled_right(step) }
+  claim every other: List<Step> {
+    if reference.is_alignment(output, other) { is_no_worse(result, other) }
+  }
+
+  claim if reference.permits(output) { errors_in(result) == 0 }
+
   gains = Gains(reference.nodes.size, output.size)
   moves = best_moves(reference.nodes, output, gains)
-  trace_back(reference, output, moves)
+  steps = trace_back(reference, output, moves)
+  proof path_is_best(reference.nodes, output, gains, moves, reference.end, output.size)
+  prove every other: List<Step> {
+    if reference.is_alignment(output, other) { is_no_worse(steps, other) }
+  } by {
+    best_score_is_no_worse(reference, output, gains, steps, other)
+  }
+
+  prove if reference.permits(output) { errors_in(steps) == 0 } by {
+    all_matched_spells(output)
+    best_score_is_no_worse(reference, output, gains, steps, all_matched(output))
+  }
+
+  steps
 }
 
 // Fills the table. A row's scores are dropped after their last use, so just its moves are kept.
 fn best_moves(nodes: [Node], output: [Text], gains: Gains) -> List<List<Move>> {
+  proved require is_graph(nodes)
+  claim result.size == nodes.size
+  claim every at, row in result { are_best_moves(nodes, output, gains, at, row) }
+
   ids = TokenIds(output)
   last_use = last_uses(nodes)
   var scores = List<List<Int>>(), moves = List<List<Move>>()
   for at, node in nodes {
+    invariant scores.size == at and moves.size == at
+    invariant every i, row in scores {
+      row.size == 0 or are_best_scores(nodes, output, gains, i, row)
+    }
+
+    invariant every i, row in moves { are_best_moves(nodes, output, gains, i, row) }
+
     row = match node {
       :start => start_row(output.size)
       :token(from, token) => token_row(scores[from], ids.find(token), ids.of_output, gains)
       :either(left, right) => either_row(scores[left], scores[right])
     }
 
+    prove are_best_scores(nodes, output, gains, at, row.scores)
+        and are_best_moves(nodes, output, gains, at, row.moves) by {
+      match node {
+        :start => {}
+        :token(from, token) => token_row_is_best(
+          nodes,
+          output,
+          gains,
+          at,
+          scores[from],
+          ids.find(token),
+          ids.of_output,
+          row,
+        )
+        :either(_, _) => {}
+      }
+    }
+
     for input in node.inputs() {
+      invariant scores.size == at
+      invariant every i, kept in scores {
+        kept.size == 0 or are_best_scores(nodes, output, gains, i, kept)
+      }
+
       if last_use[input] == at { scores[input] = [] }
     }
 
@@ -80,9 +137,18 @@ fn start_row(output_size: Size) -> Row {
 }
 
 fn token_row(above: [Int], id: Int, output_ids: [Int], gains: Gains) -> Row {
+  require not above.is_empty()
+  claim row_follows(above, id, output_ids, gains, result)
+
   var score = above[0] + gains.omitted
   var scores = List.filled(above.size, score), moves = List.filled(above.size, Move.omit)
   for column in 1..above.size {
+    invariant score == scores[column - 1]
+    invariant scores[0] == above[0] + gains.omitted and moves[0] == :omit
+    invariant every c in 1..column {
+      cell_follows(above, id, output_ids, gains, scores, moves[c], c)
+    }
+
     gain = if output_ids[column - 1] == id { gains.matched } else { gains.substituted }
     paired = above[column - 1] + gain
     omitted = above[column] + gains.omitted
@@ -95,6 +161,8 @@ fn token_row(above: [Int], id: Int, output_ids: [Int], gains: Gains) -> Row {
 }
 
 fn either_row(left: [Int], right: [Int]) -> Row {
+  require not left.is_empty() and right.size == left.size
+
   Row {
     scores: List.filled_by(left.size, column => max(left[column], right[column])),
     moves: List.filled_by(left.size, column => {
@@ -105,9 +173,14 @@ fn either_row(left: [Int], right: [Int]) -> Row {
 
 // Follows the moves from the table's last cell to its first.
 fn trace_back(reference: Reference, output: [Text], moves: [List<Move>]) -> List<Step> {
+  claim result == path(reference.nodes, output, moves, reference.end, output.size)
+
   var steps = List<Step>(), at = reference.end, column = output.size
   loop {
     decreases at + column
+    invariant 0 <= column <= output.size and at < reference.nodes.size
+    invariant path(reference.nodes, output, moves, at, column) + steps.reversed()
+      == path(reference.nodes, output, moves, reference.end, output.size)
 
     match (reference.nodes[at], moves[at][column]) {
       (:start, _) if column == 0 => break
@@ -142,8 +215,19 @@ fn pair(expected: Text, produced: Text) -> Step {
 type TokenIds { by_token: Map<Text, Int>, of_output: List<Int> }
 
 fn TokenIds.new(output: [Text]) -> TokenIds {
+  claim result.of_output.size == output.size
+  claim every token, id in result.by_token { 0 <= id < output.size and output[id] == token }
+  claim every at, token in output { result.by_token.get(token) == result.of_output[at] }
+
   var by_token = Map<Text, Int>(), of_output = List<Int>()
-  for at, token in output { of_output.push(by_token.get_or_insert(token, at)) }
+  for at, token in output {
+    invariant of_output.size == at
+    invariant every known, id in by_token { 0 <= id < at and output[id] == known }
+    invariant every i in 0..at { by_token.get(output[i]) == of_output[i] }
+
+    of_output.push(by_token.get_or_insert(token, at))
+  }
+
   TokenIds { by_token, of_output }
 }
 
