@@ -31,11 +31,8 @@ pub type Alignment { pub readonly steps: List<Step> }
 //
 // It takes time, and a byte of memory, for each pair of an output token and a reference token.
 pub fn Reference.align(self, output: [Text]) -> Alignment {
-  claim @is_alignment(output, result.steps)
+  claim @is_best_alignment(output, result.steps)
   claim every step in result.steps { is_labeled_right(step) }
-  claim every other: List<Step> {
-    if @is_alignment(output, other) { is_no_worse(result.steps, other) }
-  }
 
   // The output has no errors exactly when it's a permitted reading.
   claim (errors_in(result.steps) == 0) == @permits(output)
@@ -60,9 +57,10 @@ pub fn Alignment.output(self) -> List<Text> {
 
 pub fn Alignment.counts(self) -> Counts {
   claim result.matches + result.substitutions + result.omissions == reading_of(@steps).size
+  claim result.length() == reading_of(@steps).size
   claim result.matches + result.substitutions + result.extras == output_of(@steps).size
   claim result.matches == matches_in(@steps)
-  claim result.substitutions + result.omissions + result.extras == errors_in(@steps)
+  claim result.errors() == errors_in(@steps)
 
   proof steps_add_up(@steps)
   Counts {
@@ -78,6 +76,12 @@ pub fn Alignment.counts(self) -> Counts {
 // The steps spell out a permitted reading on one side, and the whole output on the other.
 pub spec fn Reference.is_alignment(self, output: [Text], steps: [Step]) -> Bool {
   @permits(reading_of(steps)) and output_of(steps) == output
+}
+
+pub spec fn Reference.is_best_alignment(self, output: [Text], steps: [Step]) -> Bool {
+  @is_alignment(output, steps) and every other: List<Step> {
+    if @is_alignment(output, other) { is_no_worse(steps, other) }
+  }
 }
 
 pub spec fn reading_of(steps: [Step]) -> [Text] {

@@ -26,6 +26,12 @@ pub fn compare(
   second_outputs: [List<Text>],
   resampling: Resampling = Resampling {},
 ) -> Comparison fails SizeMismatch {
+  claim fails == (first_outputs.size != references.size or second_outputs.size != references.size)
+  claim if succeeds {
+    result.first.is_of(references, first_outputs)
+      and result.second.is_of(references, second_outputs)
+  }
+
   first = grade(references, first_outputs)
   second = grade(references, second_outputs)
   items = List.filled_by(references.size, at => {
@@ -47,6 +53,28 @@ pub fn Comparison.difference(self) -> F64 { @first.error_rate() - @second.error_
 // A system wins if it has the lower error rate, the whole interval is on its side of a tie, and
 // enough items tell the two apart.
 pub fn Comparison.verdict(self) -> Verdict {
+  claim if result is :first_wins { @interval.high < 0.0 }
+  claim if result is :second_wins { @interval.low > 0.0 }
+  claim if @interval.low <= 0.0 <= @interval.high { result is :too_close }
+
+  // The worse system never wins, and nor does one that's ahead on a single item.
+  claim if result is :first_wins { @first.error_rate() < @second.error_rate() }
+  claim if result is :second_wins { @second.error_rate() < @first.error_rate() }
+  claim if result is :first_wins | :second_wins { @differing_items >= 2 }
+
+  // A clear lead isn't passed over. Eight items are enough at any confidence.
+  claim if @differing_items >= 8
+      and @interval.high < 0.0
+      and @first.error_rate() < @second.error_rate() {
+    result is :first_wins
+  }
+
+  claim if @differing_items >= 8
+      and @interval.low > 0.0
+      and @second.error_rate() < @first.error_rate() {
+    result is :second_wins
+  }
+
   first_leads = @interval.high < 0.0 and @first.error_rate() < @second.error_rate()
   second_leads = @interval.low > 0.0 and @second.error_rate() < @first.error_rate()
   if not first_leads and not second_leads { return :too_close }

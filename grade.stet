@@ -15,15 +15,32 @@ pub SizeMismatch is Shown {
 
 // `alignments` has one for each item, in order, and `counts` is the sum of their counts.
 pub type Grade { pub readonly alignments: List<Alignment>, pub readonly counts: Counts }
+  claim are_summed_counts(@counts, @alignments)
+
+spec fn are_summed_counts(counts: Counts, items: [Alignment]) -> Bool {
+  counts.matches == items.sum(item => item.steps.count(step => step is :matched(_)))
+    and counts.substitutions
+      == items.sum(item => item.steps.count(step => step is :substituted(_, _)))
+    and counts.omissions == items.sum(item => item.steps.count(step => step is :omitted(_)))
+    and counts.extras == items.sum(item => item.steps.count(step => step is :extra(_)))
+}
 
 // Aligns each output with the reference at the same position.
 pub fn grade(references: [Reference], outputs: [List<Text>]) -> Grade fails SizeMismatch {
+  claim fails == (references.size != outputs.size)
+  claim if succeeds { result.is_of(references, outputs) }
+
   if references.size != outputs.size {
     fail SizeMismatch { references: references.size, outputs: outputs.size }
   }
 
   var alignments = List<Alignment>(), counts = Counts {}
   for at, reference in references {
+    invariant alignments.size == at and are_summed_counts(counts, alignments)
+    invariant every i, done in alignments {
+      references[i].is_best_alignment(outputs[i], done.steps)
+    }
+
     alignment = reference.align(outputs[at])
     counts = counts.plus(alignment.counts())
     alignments.push(alignment)
@@ -32,9 +49,24 @@ pub fn grade(references: [Reference], outputs: [List<Text>]) -> Grade fails Size
   Grade { alignments, counts }
 }
 
+// Each item has the most favorable alignment of its own output with its own reference.
+pub spec fn Grade.is_of(self, references: [Reference], outputs: [List<Text>]) -> Bool {
+  @alignments.size == references.size
+    and outputs.size == references.size
+    and every at, item in @alignments { references[at].is_best_alignment(outputs[at], item.steps) }
+}
+
 // All of the errors over all of the chosen readings' tokens, so a long item weighs more than a
 // short one.
-pub fn Grade.error_rate(self) -> F64 { @counts.error_rate() }
+pub fn Grade.error_rate(self) -> F64 {
+  claim identical(
+    result,
+    F64(@counts.substitutions + @counts.omissions + @counts.extras)
+      / F64(max(@counts.matches + @counts.substitutions + @counts.omissions, 1)),
+  )
+
+  @counts.error_rate()
+}
 
 // A token of the readings, what the outputs had in its place, and how often.
 pub data Confusion { expected: Text, produced: Text, count: Int }

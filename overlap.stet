@@ -24,6 +24,11 @@ fn share(portion: Int, whole: Int) -> F64? {
 
 // Compares the output with the chosen reading. A fragment is shared wherever in them it stands.
 pub fn Alignment.overlap(self, size: FragmentSize) -> Overlap {
+  claim result.in_readings == max(reading_of(@steps).size - size + 1, 0)
+  claim result.in_outputs == max(output_of(@steps).size - size + 1, 0)
+  claim result.shared <= min(result.in_readings, result.in_outputs)
+  claim result.shared == shared_between(fragments(@reading(), size), fragments(@output(), size))
+
   expected = fragments(@reading(), size)
   produced = fragments(@output(), size)
   Overlap {
@@ -35,6 +40,8 @@ pub fn Alignment.overlap(self, size: FragmentSize) -> Overlap {
 
 // Sums the items' counts. No fragment spans two items, or is shared between two.
 pub fn Grade.overlap(self, size: FragmentSize) -> Overlap {
+  claim result.shared <= min(result.in_readings, result.in_outputs)
+
   items = @alignments.map(alignment => alignment.overlap(size))
   Overlap {
     shared: items.sum(item => item.shared),
@@ -46,15 +53,39 @@ pub fn Grade.overlap(self, size: FragmentSize) -> Overlap {
 type Fragment = List<Text>
 
 fn fragments(tokens: [Text], size: FragmentSize) -> List<Fragment> {
+  claim result.size == max(tokens.size - size + 1, 0)
+  claim every at, fragment in result { fragment == tokens[at..at + size] }
+
   if size > tokens.size { return [] }
   List.filled_by(tokens.size - size + 1, at => copy tokens[at..at + size])
 }
 
 // Pairs off each fragment of the output with an equal one of the reading that's still unused.
 fn count_shared(expected: [Fragment], produced: [Fragment]) -> Size {
+  claim result <= min(expected.size, produced.size)
+  claim result == shared_between(expected, produced)
+
   var unused = Map<Fragment, Int>(), shared: Size = 0
-  for fragment in expected { unused.increment(fragment) }
-  for fragment in produced {
+  for at, fragment in expected {
+    invariant every any_one: Fragment {
+      (unused.get(any_one) else 0) == expected[..at].count_of(any_one)
+    }
+
+    invariant unused.values().sum() == at and every _, left in unused { left >= 0 }
+
+    unused.increment(fragment)
+  }
+
+  for at, fragment in produced {
+    invariant shared == shared_between(expected, produced[..at])
+    invariant every any_one: Fragment {
+      (unused.get(any_one) else 0)
+        == max(expected.count_of(any_one) - produced[..at].count_of(any_one), 0)
+    }
+
+    invariant shared <= at and shared + unused.values().sum() == expected.size
+    invariant every _, count in unused { count >= 0 }
+
     if edit unused.get(fragment) is some(left) and left > 0 {
       left -= 1
       shared += 1
@@ -62,4 +93,11 @@ fn count_shared(expected: [Fragment], produced: [Fragment]) -> Size {
   }
 
   shared
+}
+
+// The output's nth copy of a fragment is shared if the reading has at least n.
+spec fn shared_between(expected: [Fragment], produced: [Fragment]) -> Int {
+  last = produced.last() else return 0
+  is_shared = produced.count_of(last) <= expected.count_of(last)
+  shared_between(expected, produced[..produced.size - 1]) + Int(is_shared)
 }

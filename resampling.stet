@@ -41,6 +41,8 @@ fn resample(items: [Pair], edit rng: random.Rng) -> Pair {
 // Leaves out as many values at each end as the confidence allows.
 fn central_interval(values: [F64], confidence: Percent) -> Interval {
   require not values.is_empty()
+  claim 200 * values.count(value => value < result.low) <= values.size * (100 - confidence)
+  claim 200 * values.count(value => value > result.high) <= values.size * (100 - confidence)
 
   sorted = values.sorted()
   tail = values.size * (100 - confidence) / 200
