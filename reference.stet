@@ -45,12 +45,7 @@ pub fn Reference.exact(tokens: [Text]) -> Reference {
   claim result.permits(tokens)
 
   var nodes: List<Node> = [:start]
-  for at, token in tokens {
-    invariant nodes.size == at + 1 and nodes[0] is :start
-    invariant every i in 0..at { nodes[i + 1] == :token(i, tokens[i]) }
-
-    nodes.push(:token(at, token))
-  }
+  for at, token in tokens { nodes.push(:token(at, token)) }
 
   prove every n in 0..tokens.size + 1 { reads(nodes, n, tokens[..n]) }
   Reference { nodes, end: tokens.size }

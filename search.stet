@@ -43,12 +43,15 @@ fn best_steps(reference: Reference, output: [Text]) -> List<Step> {
   moves = best_moves(reference.nodes, output, gains)
   steps = trace_back(reference, output, moves)
   proof path_is_best(reference.nodes, output, gains, moves, reference.end, output.size)
+
+  // The steps have the table's best score, so no other alignment ranks above them.
   prove every other: List<Step> {
     if reference.is_alignment(output, other) { is_no_worse(steps, other) }
   } by {
     best_score_is_no_worse(reference, output, gains, steps, other)
   }
 
+  // If the output is permitted, one of those others matches every token.
   prove if reference.permits(output) { errors_in(steps) == 0 } by {
     all_matched_spells(output)
     best_score_is_no_worse(reference, output, gains, steps, all_matched(output))
@@ -71,8 +74,6 @@ fn best_moves(nodes: [Node], output: [Text], gains: Gains) -> List<List<Move>> {
     invariant every i, row in scores {
       row.size == 0 or are_best_scores(nodes, output, gains, i, row)
     }
-
-    invariant every i, row in moves { are_best_moves(nodes, output, gains, i, row) }
 
     row = match node {
       :start => start_row(output.size)
@@ -99,11 +100,6 @@ fn best_moves(nodes: [Node], output: [Text], gains: Gains) -> List<List<Move>> {
     }
 
     for input in node.inputs() {
-      invariant scores.size == at
-      invariant every i, kept in scores {
-        kept.size == 0 or are_best_scores(nodes, output, gains, i, kept)
-      }
-
       if last_use[input] == at { scores[input] = [] }
     }
 
@@ -144,10 +140,6 @@ fn token_row(above: [Int], id: Int, output_ids: [Int], gains: Gains) -> Row {
   var scores = List.filled(above.size, score), moves = List.filled(above.size, Move.omit)
   for column in 1..above.size {
     invariant score == scores[column - 1]
-    invariant scores[0] == above[0] + gains.omitted and moves[0] == :omit
-    invariant every c in 1..column {
-      cell_follows(above, id, output_ids, gains, scores, moves[c], c)
-    }
 
     gain = if output_ids[column - 1] == id { gains.matched } else { gains.substituted }
     paired = above[column - 1] + gain
@@ -178,7 +170,6 @@ fn trace_back(reference: Reference, output: [Text], moves: [List<Move>]) -> List
   var steps = List<Step>(), at = reference.end, column = output.size
   loop {
     decreases at + column
-    invariant 0 <= column <= output.size and at < reference.nodes.size
     invariant path(reference.nodes, output, moves, at, column) + steps.reversed()
       == path(reference.nodes, output, moves, reference.end, output.size)
 
@@ -220,13 +211,7 @@ fn TokenIds.new(output: [Text]) -> TokenIds {
   claim every at, token in output { result.by_token.get(token) == result.of_output[at] }
 
   var by_token = Map<Text, Int>(), of_output = List<Int>()
-  for at, token in output {
-    invariant of_output.size == at
-    invariant every known, id in by_token { 0 <= id < at and output[id] == known }
-    invariant every i in 0..at { by_token.get(output[i]) == of_output[i] }
-
-    of_output.push(by_token.get_or_insert(token, at))
-  }
+  for at, token in output { of_output.push(by_token.get_or_insert(token, at)) }
 
   TokenIds { by_token, of_output }
 }

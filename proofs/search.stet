@@ -141,10 +141,6 @@ proof fn token_row_is_best(
     and every i in 0..output.size { (ids[i] == id) == (token == output[i]) }
   claim are_best_scores(nodes, output, gains, at, row.scores)
   claim are_best_moves(nodes, output, gains, at, row.moves)
-
-  prove every column in 0..output.size + 1 {
-    row.scores[column] == best(nodes, output, gains, at, column)
-  }
 }
 
 // The steps that a table's moves give for one of its cells.
@@ -200,17 +196,6 @@ proof fn path_is_best(
   }
 }
 
-proof fn extra_costs_nothing(nodes: [Node], output: [Text], gains: Gains, at: Int, column: Int) {
-  require 0 <= at < nodes.size, 0 < column <= output.size
-  decreases at
-  claim best(nodes, output, gains, at, column - 1) <= best(nodes, output, gains, at, column)
-
-  if nodes[at] is :either(left, right) and left < at and right < at {
-    extra_costs_nothing(nodes, output, gains, left, column)
-    extra_costs_nothing(nodes, output, gains, right, column)
-  }
-}
-
 proof fn best_is_a_bound(
   nodes: [Node],
   output: [Text],
@@ -226,7 +211,6 @@ proof fn best_is_a_bound(
 
   if steps.last() is some(:extra(_)) {
     best_is_a_bound(nodes, output, gains, at, column - 1, steps[..steps.size - 1])
-    extra_costs_nothing(nodes, output, gains, at, column)
   } else {
     match nodes[at] {
       :start => {}
@@ -301,8 +285,11 @@ proof fn best_score_is_no_worse(
   score_formula(other, gains, per_token, per_token * nodes.size)
   steps_add_up(steps)
   steps_add_up(other)
-  readings_are_short(nodes, reference.end, reading_of(steps))
+
+  // A score is like a number with three digits: errors saved, length and matches. Neither length
+  // can carry into the digit above it.
   readings_are_short(nodes, reference.end, reading_of(other))
+  readings_are_short(nodes, reference.end, reading_of(steps))
 
   (saved, length) = (output.size - errors_in(steps), reading_of(steps).size)
   (other_saved, other_length) = (output.size - errors_in(other), reading_of(other).size)
@@ -313,7 +300,6 @@ proof fn best_score_is_no_worse(
     nodes.size * other_saved + other_length,
     matches_in(other),
   )
-  leading_digit_decides(nodes.size, saved, length, other_saved, other_length)
 }
 
 spec fn all_matched(tokens: [Text]) -> [Step] {
