@@ -13,3 +13,15 @@
 5. No fragment is counted as shared more often than it occurs on either side.
 6. A winner is named only when the resampled interval excludes a tie, and it's never the system with the higher error rate.
 7. The same inputs and seed give the same report.
+
+## Other rules
+- `[noise]` is refused, since with no bar it could mean a required word, an optional one or a label. So is a bar that isn't directly inside square brackets, and a backslash before anything but a mark.
+- By words, two pieces of text can't meet at a bracket with no space between them, so `colo(u)r` and `[a | b],` are refused.
+- By characters, a bracket may split a word, and spaces inside brackets count, so write `gr[e|a]y` without any. A character is a Unicode code point.
+- Where alignments tie on errors, length and matches, the counts are the same. Which one is shown is fixed for given inputs, and can affect the confusions and the overlap. Of two equally good words, as in `[grey | gray]`, it's the first.
+- Fragments are compared with the chosen reading, and never cross from one item to the next.
+- Precision or recall with no fragments to divide by is none, and `n/a` in a report.
+- Mistakes that are equally common are listed in the order of their tokens' bytes.
+- An empty collection is graded with no errors, and has no winner.
+- Confidence is a whole percentage from 1 to 99, and there are at least 200 draws. The differing items that a winner needs go from 2 at 50% or less, to 8 at 99%.
+- Reports show fragments of 1 to 4 tokens, and by default ten mistakes of each kind. Percentages have two places, or more if they would otherwise look like 0.

@@ -1,3 +1,73 @@
 # scoring
 
-A Stet package that grades transcribed or recognized text against references with optional and alternative wording. SPEC.md describes it, and NOTES.md has its rules.
+A Stet package that grades transcribed or recognized text against references with optional and alternative wording. It gives error rates, fragment overlap and the commonest confusions, and says whether one system reliably beats another.
+
+Add it to your project with `stet add PATH/TO/THIS/FOLDER local/scoring`, and then:
+
+```stet
+import local/scoring { Reference }
+
+fn main() {
+  references = [
+    Reference.words("(um) book a table for [two | 2]"),
+    Reference.words("[it is | it's] on the left"),
+  ]
+
+  ours = [scoring.words("book a table for 2"), scoring.words("it's on the lift")]
+  theirs = [scoring.words("um look a table for to"), scoring.words("it is on left")]
+
+  grade = scoring.grade(references, ours)
+  Console.print("{grade.counts.errors()} of {grade.counts.length()} wrong")  // 1 of 9 wrong
+
+  // Ours has the lower rate, but these two items name no winner.
+  Console.print(scoring.compare(references, ours, theirs).report("ours", "theirs"))
+}
+```
+
+demo/main.stet is a longer example, which has a winner.
+
+## References
+
+| Write | For |
+|-|-|
+| `(you know)` | Words that may be left out, all together |
+| `[it is \| it's]` | Alternatives. One may be empty, and groups may be nested |
+| `\(` | A literal mark. The same goes for the other brackets, the bar and the backslash |
+
+| Tokens | The reference | The output |
+|-|-|-|
+| Words, split at whitespace | `Reference.words(text)` | `scoring.words(text)` |
+| Characters, with one space between words | `Reference.characters(text)` | `scoring.characters(text)` |
+| Your own, with no notation | `Reference.exact(tokens)` | Any list of texts |
+
+Tokens are compared exactly. If case, punctuation or Unicode forms shouldn't count, normalize both sides first. Text that isn't valid notation fails with a `NotationError`, which says where and why.
+
+## Results
+
+| Call | Gives |
+|-|-|
+| `reference.align(output)` | An `Alignment`, with `steps`, `reading()`, `counts()` and `overlap(size)` |
+| `scoring.grade(references, outputs)` | A `Grade`, with `alignments`, `counts`, `error_rate()`, `overlap(size)`, `confusions()`, `omitted_tokens()`, `extra_tokens()` and `report()` |
+| `scoring.compare(references, first, second)` | A `Comparison`, with the grades `first` and `second`, `difference()`, `interval`, `verdict()` and `report()` |
+
+- **The most favorable reading** gives the fewest errors. Ties go to the longest reading, and then to the most matches.
+- **The error rate** is substitutions, omissions and extras, over the length of the chosen readings. If that length is 0, it's taken as 1.
+- **A fragment** is a run of `size` tokens (an n-gram). An `Overlap` has the counts, `precision()`, `recall()` and `f_score()`.
+- **The interval** is a paired percentile bootstrap, over whole items, of the first rate minus the second. It takes the items to be independent. `compare` has a fourth argument, whose default is `scoring.Resampling { confidence: 95, draws: 10_000, seed: 0 }`.
+- **A winner** has the lower rate and an interval that excludes 0. The systems' numbers of errors also have to differ on enough items to rule out luck, which is six at 95%.
+
+Aligning an item takes time, and a byte of memory, for each pair of a reference token and an output token. One item of 10,000 words takes about a second and 150 MB, so split a book into pages. Comparing two systems on 20,000 sentences takes about five seconds.
+
+## What's proved
+
+For every call that returns:
+
+- An alignment covers the whole output and a permitted reading, and no other alignment with any permitted reading is more favorable.
+- An output has no errors exactly when it's a permitted reading.
+- Matches, substitutions and omissions add up to the chosen reading's length, and matches, substitutions and extras to the output's.
+- A grade aligns each output with its own reference, and fails only if their numbers differ. Its counts are the sums of the items' counts, and its rate is worked out from those sums.
+- In one item, a fragment is shared as often as it occurs on the side that has fewer. A collection never shares more fragments than either side has.
+- A winner is named only if the whole interval is on its side of a tie, and its error rate is the lower one. If both hold and eight or more items were found to differ, it is named.
+- The step that turns the resampled differences into an interval leaves out no more of them, at either end, than the confidence allows.
+
+"Permitted" there is about the `Reference` once it's been read. That reading the notation gives the right readings is only tested, against a model that lists them all. Also only tested are splitting outputs into tokens, the lists of mistakes, a collection's exact fragment totals and their rates, drawing the resamples and their repeatability, counting the items that differ, and the reports' text. Indexes and overflow are checked at run time wherever they aren't proved.

@@ -1,4 +1,10 @@
 // Grades transcribed or recognized text against references with optional and alternative wording.
+//
+//     references = [Reference.words("(um) a table for [two | 2]")]
+//     grade = scoring.grade(references, [scoring.words("a table for to")])
+//     Console.print(grade.report())
+//
+// `Reference.align` grades one output, `grade` a collection, and `compare` two systems.
 
 pub module
 
