@@ -166,6 +166,7 @@ fn either_row(left: [Int], right: [Int]) -> Row {
 // Follows the moves from the table's last cell to its first.
 fn trace_back(reference: Reference, output: [Text], moves: [List<Move>]) -> List<Step> {
   claim result == path(reference.nodes, output, moves, reference.end, output.size)
+  claim terminates
 
   var steps = List<Step>(), at = reference.end, column = output.size
   loop {
