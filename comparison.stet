@@ -75,6 +75,14 @@ pub fn Comparison.verdict(self) -> Verdict {
     result is :second_wins
   }
 
+  // Between two items and eight, the caller's confidence decides.
+  spec has_lead = (@interval.high < 0.0 and @first.error_rate() < @second.error_rate())
+    or (@interval.low > 0.0 and @second.error_rate() < @first.error_rate())
+  spec has_enough = rules_out_luck(@differing_items, @resampling.confidence)
+
+  claim (result is :first_wins | :second_wins) == (has_lead and has_enough)
+  claim (result is :too_close) == not has_lead
+
   first_leads = @interval.high < 0.0 and @first.error_rate() < @second.error_rate()
   second_leads = @interval.low > 0.0 and @second.error_rate() < @first.error_rate()
   if not first_leads and not second_leads { return :too_close }
@@ -84,7 +92,12 @@ pub fn Comparison.verdict(self) -> Verdict {
 
 // Resampling can't show variation that the collection lacks, so with one item every lead looks
 // certain. Between equally good systems, n differing items all favor the same one with a chance of
-// 2 / 2^n. This is the least n for which that's within the risk that the confidence allows.
+// 2 / 2^n, which has to be within the risk that the confidence allows.
+pub spec fn rules_out_luck(differing_items: Int, confidence: Int) -> Bool {
+  differing_items >= 0 and 2 * 100 <= (1 << differing_items) * (100 - confidence)
+}
+
+// The least number of differing items that rules out luck.
 table items_needed(confidence: Percent) -> Int {
   1..=50  => 2
   51..=75 => 3

@@ -47,6 +47,13 @@ test "a lead on fewer than six items isn't enough at 95%" {
   expect compared(items(6, 3, 0)).verdict() == :second_wins
 }
 
+test "a higher confidence needs more items" {
+  (confidence, needed) = each((1, 2), (50, 2), (51, 3), (80, 4), (90, 5), (97, 7), (99, 8))
+  resampling = Resampling { ..quick, confidence }
+  expect compared(items(needed - 1, 0, 3), resampling).verdict() == :too_few_items
+  expect compared(items(needed, 0, 3), resampling).verdict() == :first_wins
+}
+
 test "saying the optional words isn't enough to win" {
   references = List.filled(20, Reference.words("(well) a b"))
   result = compare(references, List.filled(20, words("well a x")), List.filled(20, words("a x")))
