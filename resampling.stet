@@ -43,8 +43,24 @@ fn central_interval(values: [F64], confidence: Percent) -> Interval {
   require not values.is_empty()
   claim 200 * values.count(value => value < result.low) <= values.size * (100 - confidence)
   claim 200 * values.count(value => value > result.high) <= values.size * (100 - confidence)
+  claim if values.all(value => not value.is_nan()) { result.is_central(values, confidence) }
 
   sorted = values.sorted()
   tail = values.size * (100 - confidence) / 200
+  proof if values.all(value => not value.is_nan()) {
+    place_bounds_counts(values, sorted, tail)
+    place_bounds_counts(values, sorted, values.size - 1 - tail)
+  }
+
   Interval { low: sorted[tail], high: sorted[values.size - 1 - tail] }
+}
+
+// Each end leaves out at most half of the share that the confidence allows, and would leave out
+// more than that if it moved inward at all. So only one interval fits.
+pub spec fn Interval.is_central(self, values: [F64], confidence: Int) -> Bool {
+  allowed = values.size * (100 - confidence)
+  200 * values.count(value => value < @low) <= allowed
+    and 200 * values.count(value => value <= @low) > allowed
+    and 200 * values.count(value => value > @high) <= allowed
+    and 200 * values.count(value => value >= @high) > allowed
 }
