@@ -32,12 +32,24 @@ pub fn compare(
       and result.second.is_of(references, second_outputs)
   }
 
+  // All that a verdict rests on comes from those items, and from the caller's settings.
+  claim if succeeds { result.resampling == resampling }
+  claim if succeeds {
+    result.interval.is_bootstrap_of(paired_counts(result.first, result.second), resampling)
+  }
+
+  claim if succeeds {
+    result.differing_items == paired_counts(result.first, result.second)
+      .count(item => errors_of(item.first) != errors_of(item.second))
+  }
+
   first = grade(references, first_outputs)
   second = grade(references, second_outputs)
   items = List.filled_by(references.size, at => {
     Pair { first: first.alignments[at].counts(), second: second.alignments[at].counts() }
   })
 
+  prove items == paired_counts(first, second)
   Comparison {
     first,
     second,
@@ -45,6 +57,13 @@ pub fn compare(
     interval: resampled_interval(items, resampling),
     differing_items: items.count(item => item.first.errors() != item.second.errors()),
   }
+}
+
+// The two systems' counts for each item.
+spec fn paired_counts(first: Grade, second: Grade) -> [Pair] {
+  range_list(0, min(first.alignments.size, second.alignments.size)).map(at => {
+    Pair { first: first.alignments[at].counts(), second: second.alignments[at].counts() }
+  })
 }
 
 // The first system's error rate minus the second's, on the collection itself.

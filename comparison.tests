@@ -1,4 +1,5 @@
 import random
+import ./tests/model { Phrase, Word, best_tally, expand, spell, write }
 
 type Errors = Int where 0 <= it <= 3
 
@@ -71,6 +72,48 @@ test "both systems need an output for each reference" {
   (references, outputs) = ([Reference.words("a")], [words("a")])
   expect compare(references, [], outputs) fails SizeMismatch { references: 1, outputs: 0 }
   expect compare(references, outputs, []) fails SizeMismatch { references: 1, outputs: 0 }
+}
+
+test "each of the caller's settings is used" {
+  errors = items(70, 0, 3) + items(90, 2, 0) + items(40, 1, 2)
+  other = each(
+    Resampling { ..quick, confidence: 80 },
+    Resampling { ..quick, draws: 1000 },
+    Resampling { ..quick, seed: 1 },
+  )
+
+  expect compared(errors, other).resampling == other
+  expect compared(errors, other).interval != compared(errors, quick).interval
+}
+
+type Collection = List<(Phrase, List<Word>, List<Word>)> where it.size <= 12
+
+test "a comparison is the model's, at any settings" (
+  collection: Collection,
+  confidence: Percent,
+  more_draws: u8,
+  seed: Int,
+) {
+  draws = 200 + Int(more_draws)
+  result = compare(
+    collection.map(item => Reference.words(write(item.0))),
+    collection.map(item => spell(item.1)),
+    collection.map(item => spell(item.2)),
+    Resampling { confidence, draws, seed },
+  )
+
+  first = collection.map(item => best_tally(expand(item.0), spell(item.1)))
+  second = collection.map(item => best_tally(expand(item.0), spell(item.2)))
+  (low, high) = model.bootstrap(first, second, confidence, draws, seed)
+  expect result.interval == Interval { low, high }
+  expect result.difference() == model.rate_of_all(first) - model.rate_of_all(second)
+
+  var differing = 0
+  for at, tally in first {
+    if model.errors_in_all([tally]) != model.errors_in_all([second[at]]) { differing += 1 }
+  }
+
+  expect result.differing_items == differing
 }
 
 test "swapping the systems mirrors the result" (errors: List<(Errors, Errors)>, seed: Int) {

@@ -18,18 +18,37 @@ pub data Interval { low: F64, high: F64 }
 // doesn't widen the interval.
 type Pair { first: Counts, second: Counts }
 
-fn Pair.difference(self) -> F64 { @first.error_rate() - @second.error_rate() }
+fn Pair.difference(self) -> F64 {
+  claim not result.is_nan()
+
+  @first.error_rate() - @second.error_rate()
+}
 
 fn resampled_interval(items: [Pair], resampling: Resampling) -> Interval {
+  claim result.is_bootstrap_of(items, resampling)
+
   var rng = random.new(resampling.seed), differences = List<F64>()
-  for _ in 0..resampling.draws { differences.push(resample(items, edit rng).difference()) }
+  for draw in 0..resampling.draws {
+    invariant rng == generator_for(resampling, items, draw)
+    invariant identical(differences, drawn_differences(items, resampling, draw))
+    invariant differences.all(value => not value.is_nan())
+
+    differences.push(resample(items, edit rng).difference())
+  }
+
   central_interval(differences, resampling.confidence)
 }
 
 // Sums as many items as there are, drawn with replacement.
 fn resample(items: [Pair], edit rng: random.Rng) -> Pair {
+  claim result.is_sum_of(picks(old rng, items, items.size))
+  claim rng == after_picks(old rng, items, items.size)
+
   var first = Counts {}, second = Counts {}
-  for _ in 0..items.size {
+  for count in 0..items.size {
+    invariant rng == after_picks(old rng, items, count)
+    invariant Pair { first, second }.is_sum_of(picks(old rng, items, count))
+
     item = items[rng.below(items.size)]
     first = first.plus(item.first)
     second = second.plus(item.second)
@@ -55,12 +74,69 @@ fn central_interval(values: [F64], confidence: Percent) -> Interval {
   Interval { low: sorted[tail], high: sorted[values.size - 1 - tail] }
 }
 
+// The claims above are written in terms of these definitions.
+
+spec fn Interval.is_bootstrap_of(self, items: [Pair], resampling: Resampling) -> Bool {
+  @is_central(drawn_differences(items, resampling, resampling.draws), resampling.confidence)
+}
+
 // Each end leaves out at most half of the share that the confidence allows, and would leave out
 // more than that if it moved inward at all. So only one interval fits.
-pub spec fn Interval.is_central(self, values: [F64], confidence: Int) -> Bool {
+spec fn Interval.is_central(self, values: [F64], confidence: Int) -> Bool {
   allowed = values.size * (100 - confidence)
   200 * values.count(value => value < @low) <= allowed
     and 200 * values.count(value => value <= @low) > allowed
     and 200 * values.count(value => value > @high) <= allowed
     and 200 * values.count(value => value >= @high) > allowed
+}
+
+// A draw picks as many items as there are, and both systems' rates come from those same items.
+spec fn drawn_differences(items: [Pair], resampling: Resampling, draws: Int) -> [F64] {
+  if draws <= 0 { return [] }
+  drawn = picks(generator_for(resampling, items, draws - 1), items, items.size)
+  difference = rate_of(
+    drawn.sum(item => errors_of(item.first)),
+    drawn.sum(item => length_of(item.first)),
+  ) - rate_of(drawn.sum(item => errors_of(item.second)), drawn.sum(item => length_of(item.second)))
+  drawn_differences(items, resampling, draws - 1) + [difference]
+}
+
+spec fn rate_of(errors: Int, length: Int) -> F64 {
+  // A claim's sums have no limit, but those of any call that returns are in this range.
+  if not (0 <= errors <= Int.max_value() and length <= Int.max_value()) { return 0.0 }
+  F64(errors) / F64(max(length, 1))
+}
+
+spec fn errors_of(counts: Counts) -> Int { counts.substitutions + counts.omissions + counts.extras }
+
+spec fn length_of(counts: Counts) -> Int {
+  counts.matches + counts.substitutions + counts.omissions
+}
+
+spec fn Pair.is_sum_of(self, items: [Pair]) -> Bool {
+  errors_of(@first) == items.sum(item => errors_of(item.first))
+    and length_of(@first) == items.sum(item => length_of(item.first))
+    and errors_of(@second) == items.sum(item => errors_of(item.second))
+    and length_of(@second) == items.sum(item => length_of(item.second))
+}
+
+// The generator as a draw begins, which is as the draw before left it.
+spec fn generator_for(resampling: Resampling, items: [Pair], draw: Int) -> random.Rng {
+  if draw <= 0 { return random.new(resampling.seed) }
+  after_picks(generator_for(resampling, items, draw - 1), items, items.size)
+}
+
+// The next items that a generator picks. Each time, it picks from all of them.
+spec fn picks(start: random.Rng, items: [Pair], count: Int) -> [Pair] {
+  if not 0 < count <= items.size { return [] }
+  var rng = after_picks(start, items, count - 1)
+  at = rng.below(items.size)
+  picks(start, items, count - 1) + [items[at]]
+}
+
+spec fn after_picks(start: random.Rng, items: [Pair], count: Int) -> random.Rng {
+  if not 0 < count <= items.size { return start }
+  var rng = after_picks(start, items, count - 1)
+  _ = rng.below(items.size)
+  rng
 }

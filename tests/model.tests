@@ -1,5 +1,7 @@
 // A slow and obvious model of the spec. It calls nothing of the package's.
 
+import random
+
 // With only three words, outputs and references often share some.
 pub type Word = a | b | c
 
@@ -111,4 +113,34 @@ pub fn runs(tokens: [Text], size: Int) -> List<Text> {
   var found = List<Text>()
   for end in size..=tokens.size { found.push(tokens[end - size..end].join(" ")) }
   found
+}
+
+pub fn errors_in_all(tallies: [Tally]) -> Int {
+  tallies.sum(tally => tally.substitutions + tally.omissions + tally.extras)
+}
+
+pub fn rate_of_all(tallies: [Tally]) -> F64 {
+  length = tallies.sum(tally => tally.matches + tally.substitutions + tally.omissions)
+  F64(errors_in_all(tallies)) / F64(max(length, 1))
+}
+
+// The textbook's paired bootstrap. It returns the two ends of the interval.
+pub fn bootstrap(
+  first: [Tally],
+  second: [Tally],
+  confidence: Int,
+  draws: Int,
+  seed: Int,
+) -> (F64, F64) {
+  var rng = random.new(seed), gaps = List<F64>()
+  for _ in 0..draws {
+    places = first.map(_ => rng.below(first.size))
+    gaps.push(rate_of_all(places.map(at => first[at])) - rate_of_all(places.map(at => second[at])))
+  }
+
+  // Drops a gap from each end for as long as enough of them would be left.
+  gaps.sort()
+  var dropped = 0
+  while 100 * (draws - 2 * (dropped + 1)) >= confidence * draws { dropped += 1 }
+  (gaps[dropped], gaps[draws - 1 - dropped])
 }
