@@ -90,3 +90,72 @@ test "a comparison's report keeps each system's figures under its name" {
       6  "b"
     """)
 }
+
+// No setting is the default, and figures that could be mixed up are all different.
+test "a comparison's report has both ends of the interval, and the caller's settings" {
+  references = List.filled(7, Reference.words("a b c d e f g h"))
+  first = List.filled(4, words("a b c d e f g h")) + List.filled(3, words("a b c d e f g h uh"))
+  second = List.filled(2, words("a b c d e")) + List.filled(5, words("a x c d e f g"))
+  result = compare(references, first, second, Resampling { confidence: 99, draws: 300, seed: -5 })
+  expect (result.interval.low * 56.0).round() == -19.0
+  expect (result.interval.high * 56.0).round() == -8.0
+  expect result.report("new", "old", listed: 2) == """
+    No winner: the numbers of errors differ on 7 items, and at least 8 are needed.
+    Error rate of new minus old: -23.21 points
+    99% interval: -33.93 to -14.29
+    Resampled 300 times, with seed -5
+
+                                  new     old
+    Items                           7       7
+    Reading length                 56      56
+    Matches                        56      40
+    Substitutions                   0       5
+    Omissions                       0      11
+    Extras                          3       0
+    Error rate                  5.36%  28.57%
+    Shared 1-token fragments       56      40
+      precision                94.92%  88.89%
+      recall                  100.00%  71.43%
+    Shared 2-token fragments       49      28
+      precision                94.23%  73.68%
+      recall                  100.00%  57.14%
+    Shared 3-token fragments       42      21
+      precision                93.33%  67.74%
+      recall                  100.00%  50.00%
+    Shared 4-token fragments       35      14
+      precision                92.11%  58.33%
+      recall                  100.00%  40.00%
+
+    Commonest extras by new
+      3  "uh"
+
+    Commonest confusions by old
+      5  "b" -> "x"
+
+    Commonest omissions by old
+      7  "h"
+      2  "f"
+    """
+}
+
+test "reports list ten mistakes of each kind, or as many as the caller asks for" {
+  references = List.filled_by(12, n => Reference.words("lost{n} a b meant{n} c d"))
+  outputs = List.filled_by(12, n => words("a b said{n} c d added{n}"))
+  result = compare(references, outputs, outputs, Resampling { draws: 200 })
+  kind = each("\"lost", "\"meant", "\"added")
+  expect result.first.report().count(kind) == 10
+  expect result.first.report(listed: 11).count(kind) == 11
+  expect result.report().count(kind) == 2 * 10
+  expect result.report(listed: 11).count(kind) == 2 * 11
+}
+
+// The figures are written out, so that a change to the generator or the order of draws is noticed.
+test "the same inputs and seed always give the same report" {
+  references = List.filled(100, Reference.words("a ".repeat(10)))
+  first = List.filled_by(100, n => words("a ".repeat(n * n % 11)))
+  second = List.filled_by(100, n => words("a ".repeat(n % 7)))
+  resampling = Resampling { draws: 200, seed: 42 }
+  report = compare(references, first, second, resampling).report()
+  expect compare(references, first, second, resampling).report() == report
+  expect report.lines()[2] == "95% interval: -15.80 to -3.90"
+}
