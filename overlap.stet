@@ -28,6 +28,7 @@ pub fn Alignment.overlap(self, size: FragmentSize) -> Overlap {
   claim result.in_outputs == max(output_of(@steps).size - size + 1, 0)
   claim result.shared <= min(result.in_readings, result.in_outputs)
   claim result.shared == shared_between(fragments(@reading(), size), fragments(@output(), size))
+  claim result.shared == @shared_fragments(size)
 
   expected = fragments(@reading(), size)
   produced = fragments(@output(), size)
@@ -41,6 +42,10 @@ pub fn Alignment.overlap(self, size: FragmentSize) -> Overlap {
 // Sums the items' counts. No fragment spans two items, or is shared between two.
 pub fn Grade.overlap(self, size: FragmentSize) -> Overlap {
   claim result.shared <= min(result.in_readings, result.in_outputs)
+  claim result.shared == @alignments.sum(item => item.shared_fragments(size))
+  claim result.in_readings
+    == @alignments.sum(item => max(reading_of(item.steps).size - size + 1, 0))
+  claim result.in_outputs == @alignments.sum(item => max(output_of(item.steps).size - size + 1, 0))
 
   items = @alignments.map(alignment => alignment.overlap(size))
   Overlap {
@@ -55,6 +60,7 @@ type Fragment = List<Text>
 fn fragments(tokens: [Text], size: FragmentSize) -> List<Fragment> {
   claim result.size == max(tokens.size - size + 1, 0)
   claim every at, fragment in result { fragment == tokens[at..at + size] }
+  claim result == runs_of(tokens, size)
 
   if size > tokens.size { return [] }
   List.filled_by(tokens.size - size + 1, at => copy tokens[at..at + size])
@@ -93,6 +99,14 @@ fn count_shared(expected: [Fragment], produced: [Fragment]) -> Size {
   }
 
   shared
+}
+
+spec fn Alignment.shared_fragments(self, size: FragmentSize) -> Int {
+  shared_between(runs_of(reading_of(@steps), size), runs_of(output_of(@steps), size))
+}
+
+spec fn runs_of(tokens: [Text], size: FragmentSize) -> [Fragment] {
+  range_list(0, max(tokens.size - size + 1, 0)).map(at => tokens[at..at + size])
 }
 
 // The output's nth copy of a fragment is shared if the reading has at least n.

@@ -49,3 +49,15 @@ test "the counts are the model's" (meant: List<Word>, said: List<Word>, size: Sh
     in_outputs: runs(output, size).size,
   }
 }
+
+test "a collection's counts are the sums of the model's" (
+  items: List<(List<Word>, List<Word>)>,
+  size: ShortSize,
+) {
+  references = items.map(item => Reference.exact(spell(item.0)))
+  expect grade(references, items.map(item => spell(item.1))).overlap(size) == Overlap {
+    shared: items.sum(item => shared_fragments(spell(item.0), spell(item.1), size)),
+    in_readings: items.sum(item => runs(spell(item.0), size).size),
+    in_outputs: items.sum(item => runs(spell(item.1), size).size),
+  }
+}
