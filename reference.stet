@@ -43,12 +43,36 @@ spec fn reads(nodes: [Node], at: Int, tokens: [Text]) -> Bool {
 // Makes a reference whose only reading is these tokens. No character in them is special.
 pub fn Reference.exact(tokens: [Text]) -> Reference {
   claim result.permits(tokens)
+  claim every other: List<Text> {
+    if result.permits(other) { other == tokens }
+  }
 
   var nodes: List<Node> = [:start]
   for at, token in tokens { nodes.push(:token(at, token)) }
 
   prove every n in 0..tokens.size + 1 { reads(nodes, n, tokens[..n]) }
+  prove every other: List<Text> {
+    if reads(nodes, tokens.size, other) { other == tokens }
+  } by {
+    chain_has_one_reading(nodes, tokens, tokens.size, other)
+  }
+
   Reference { nodes, end: tokens.size }
+}
+
+proof fn chain_has_one_reading(nodes: [Node], tokens: [Text], at: Int, reading: [Text]) {
+  require nodes.size == tokens.size + 1, nodes[0] is :start
+  require every i, token in tokens {
+    nodes[i + 1] is :token(from, held) and from == i and held == token
+  }
+
+  require reads(nodes, at, reading)
+  decreases at
+  claim reading == tokens[..at]
+
+  if at > 0 {
+    chain_has_one_reading(nodes, tokens, at - 1, reading[..reading.size - 1])
+  }
 }
 
 // Splits an output at whitespace, to grade it against a reference from `Reference.words`.
