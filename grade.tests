@@ -64,3 +64,33 @@ test "totals are the model's, and the lists have every mistake" (
   expect result.extra_tokens().sum(entry => entry.count) == result.counts.extras
   expect grade(references.reversed(), outputs.reversed()).confusions() == result.confusions()
 }
+
+// Lists each different mistake once, with how often it's there: commonest first, and then in the
+// order of their tokens.
+fn ranked(mistakes: [Step]) -> List<(Step, Int)> {
+  in_order =
+    Set.of(mistakes).keys().sorted_by(step => (step.expected() else "", step.produced() else ""))
+  var ranking = List<(Step, Int)>()
+  for count in reverse 1..=mistakes.size {
+    for step in in_order {
+      if mistakes.count(other => other == step) == count { ranking.push((step, count)) }
+    }
+  }
+
+  ranking
+}
+
+test "each mistake is listed once, with its count and in its place" (
+  items: List<(List<Word>, List<Word>)>,
+) {
+  references = items.map(item => Reference.exact(spell(item.0)))
+  result = grade(references, items.map(item => spell(item.1)))
+  steps = result.alignments.flat_map(alignment => alignment.steps)
+  expect result.confusions()
+      .map(entry => (Step.substituted(entry.expected, entry.produced), entry.count))
+    == ranked(steps.filter(step => step is :substituted(_, _)))
+  expect result.omitted_tokens().map(entry => (Step.omitted(entry.token), entry.count))
+    == ranked(steps.filter(step => step is :omitted(_)))
+  expect result.extra_tokens().map(entry => (Step.extra(entry.token), entry.count))
+    == ranked(steps.filter(step => step is :extra(_)))
+}
