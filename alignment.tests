@@ -1,4 +1,5 @@
 import ./tests/model { Phrase, Tally, Word, best_tally, expand, spell, write }
+import ./tests/notation_model { Draft, split_characters, write_draft }
 
 fn aligned(reference: Str, output: Str) -> Alignment {
   Reference.words(reference).align(words(output))
@@ -70,4 +71,30 @@ test "an alignment is as good as the model's best" (phrase: Phrase, said: List<W
   Counts { matches, substitutions, omissions, extras } = alignment.counts()
   expect Tally { matches, substitutions, omissions, extras } == best_tally(readings, output)
   expect matches + substitutions + omissions == alignment.reading().size
+}
+
+test "an output that's any wording of the written text has no errors" (draft: Draft) {
+  text = write_draft(draft)
+  found = notation_model.wordings(text) else panic("a draft is always valid")
+  outputs = Set.of(found.map(wording => wording.join("")))
+  by_characters = Reference.characters(text)
+  for output in outputs {
+    expect by_characters.align(characters(output)).counts().errors() == 0
+  }
+
+  if found.any(wording => notation_model.splits_a_word(wording)) { return }
+  by_words = Reference.words(text)
+  for output in outputs { expect by_words.align(words(output)).counts().errors() == 0 }
+}
+
+test "by characters, an alignment is as good as the model's best" (draft: Draft, said: List<Word>) {
+  text = write_draft(draft)
+  found = notation_model.wordings(text) else panic("a draft is always valid")
+  readings = Set.of(found.map(wording => split_characters(wording.join("")))).keys()
+  output = characters(spell(said).join("").replace("c", " "))
+  alignment = Reference.characters(text).align(output)
+  expect readings.has(alignment.reading())
+
+  Counts { matches, substitutions, omissions, extras } = alignment.counts()
+  expect Tally { matches, substitutions, omissions, extras } == best_tally(readings, output)
 }

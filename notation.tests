@@ -1,4 +1,5 @@
 import ./tests/model { Phrase, expand, write }
+import ./tests/notation_model { Draft, split_characters, split_words, write_draft }
 
 // Lists the graph's readings, with a slash between tokens.
 fn Reference.readings(self) -> Set<Text> {
@@ -100,4 +101,67 @@ test "by characters, a word that's left out leaves no space behind" {
 test "by characters, the readings are the model's, split like outputs" (phrase: Phrase) {
   expected = expand(phrase).map(reading => characters(reading.join(" ")).join("/"))
   expect has_readings(Reference.characters(write(phrase)), expected)
+}
+
+fn model_readings(text: Str, unit: Unit) -> List<Text>? {
+  found = try notation_model.wordings(text)
+  match unit {
+    :word if found.any(wording => notation_model.splits_a_word(wording)) => none
+    :word => found.map(wording => split_words(wording.join("")).join("/"))
+    :character => found.map(wording => split_characters(wording.join("")).join("/"))
+  }
+}
+
+fn agrees_with_model(text: Str, unit: Unit) -> Bool {
+  expected = model_readings(text, unit)
+  reference = parse(text, unit) catch error {
+    return expected is none and can_be_blamed(error.fault, text[error.at])
+  }
+
+  expected is some(readings) and has_readings(reference, readings)
+}
+
+fn can_be_blamed(fault: Fault, byte: u8) -> Bool {
+  match fault {
+    :unclosed => byte is '(' | '['
+    :unopened => byte is ')' | ']'
+    :stray_bar => byte == '|'
+    :no_alternative => byte == '['
+    :bad_escape => byte == '\\'
+    :split_word => not "()[]| ".has(byte)
+  }
+}
+
+test "drawn text is read as the model reads it" (draft: Draft, unit: Unit) {
+  text = write_draft(draft)
+  expect Reference.characters(text) succeeds
+  expect agrees_with_model(text, unit)
+}
+
+test "every text of up to five characters is read or refused as the model says" {
+  unit = each(Unit.all)
+  var texts: List<Text> = [""]
+  for _ in 0..5 {
+    texts = texts.flat_map(text => `é ()[]|\`.char_list().map(char => "{text}{char}"))
+    expect texts.filter(text => not agrees_with_model(text, unit)).first_items(3) == []
+  }
+}
+
+test "outputs are split as the model splits them" (text: Text, draft: Draft) {
+  output = text + write_draft(draft)
+  expect words(output) == split_words(output)
+  expect characters(output) == split_characters(output)
+}
+
+test "each kind of whitespace splits references and outputs alike" {
+  for code in 0..=0xffff {
+    char = Char.of(u32(code)) else continue
+    text = "a{char}b"
+    expect words(text).size == if char.is_space() { 2 } else { 1 }
+    if char.is_space() {
+      expect has_readings(Reference.words(text), ["a/b"])
+      expect has_readings(Reference.characters(text), ["a/ /b"])
+      expect characters(text) == ["a", " ", "b"]
+    }
+  }
 }

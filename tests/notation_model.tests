@@ -1,0 +1,112 @@
+// A slow and obvious reader of the whole notation. It calls nothing of the package's.
+
+// Random text is rarely valid, so a draft is written out in a way that always balances its
+// brackets. The size keeps the number of wordings small enough to list.
+pub type Draft = List<Stroke> where it.size <= 24
+pub type Stroke = letters(Letters) | word(Letters) | space(Space) | optional | choice | bar | close
+
+pub table Letters | written: Str {
+  a               | "a"
+  b               | "b"
+  several         | "ab"
+  wide            | "é天🙂"
+  round           | `\(a\)`
+  square          | `\]\[`
+  bar             | `\|`
+  backslash       | `\\`
+}
+
+pub table Space | written: Str {
+  plain         | " "
+  line          | "\r\n"
+  no_break      | "\u{a0}"
+}
+
+pub fn write_draft(draft: Draft) -> Text {
+  var text = "", closers = List<Text>()
+  for stroke in draft {
+    match stroke {
+      :letters(letters) => text.add(letters.written)
+      :word(letters) => text.add(" {letters.written} ")
+      :space(space) => text.add(space.written)
+      :optional => {
+        text.add("(")
+        closers.push(")")
+      }
+      :bar if closers.last() is some(closer) and closer != ")" => {
+        text.add("|")
+        closers[closers.size - 1] = "]"
+      }
+      :choice | :bar => {
+        text.add("[")
+        closers.push("|]")
+      }
+      :close => text.add(closers.pop() else "")
+    }
+  }
+
+  text + closers.reversed().join("")
+}
+
+// What's left of a text once every choice is made, in pieces that are cut where its marks were.
+pub type Wording = List<Text>
+
+// Lists a text's wordings, or returns none if it isn't valid.
+pub fn wordings(text: Str) -> List<Wording>? {
+  var rest = text.char_list().reversed()
+  found = try read_sequence(edit rest)
+  if rest.is_empty() { found } else { none }
+}
+
+// Reads up to a bar, a closing bracket or the end. The next character is the last one in `rest`.
+fn read_sequence(edit rest: List<Char>) -> List<Wording>? {
+  var found: List<Wording> = [[""]]
+  while rest.last() is not some('|' | ')' | ']') and rest.pop() is some(char) {
+    if char is '(' | '[' {
+      choices = try read_group(char, edit rest)
+      found = found.flat_map(start => choices.map(choice => start + choice + [Text("")]))
+      continue
+    }
+
+    literal = if char == '\\' { try rest.pop() } else { char }
+    if char == '\\' and not `()[]|\`.contains("{literal}") { return none }
+    for edit wording in found { wording[wording.size - 1].push_char(literal) }
+  }
+
+  found
+}
+
+fn read_group(opener: Char, edit rest: List<Char>) -> List<Wording>? {
+  var choices = try read_sequence(edit rest), marks = "{opener}{try rest.pop()}"
+  while marks.ends_with("|") {
+    choices.append(try read_sequence(edit rest))
+    marks.push_char(try rest.pop())
+  }
+
+  if marks == "()" { return choices + [List<Text>()] }
+  if marks.starts_with("[|") and marks.ends_with("]") { choices } else { none }
+}
+
+// Putting the pieces together would run two words into one.
+pub fn splits_a_word(wording: Wording) -> Bool {
+  split_words(wording.join("")) != split_words(wording.join(" "))
+}
+
+pub fn split_words(text: Str) -> List<Text> {
+  var found: List<Text> = [""]
+  for char in text.chars {
+    if char.is_space() { found.push("") } else { found[found.size - 1].push_char(char) }
+  }
+
+  found.filter(word => not word.is_empty())
+}
+
+pub fn split_characters(text: Str) -> List<Text> {
+  var found = List<Text>()
+  for word in split_words(text) {
+    if not found.is_empty() { found.push(" ") }
+    for char in word.chars { found.push("{char}") }
+  }
+
+  found
+}
