@@ -34,21 +34,25 @@ pub fn Reference.characters(text: Str) -> Reference fails NotationError { parse(
 
 type Unit = word | character
 
-fn parse(text: Str, unit: Unit) -> Reference fails NotationError {
+fn parse(text: Str, unit: Unit) -> Reference fails NotationError { build(scan(text), unit) }
+
+fn build(pieces: [(Size, Piece)], unit: Unit) -> Reference fails NotationError {
+  spec whole = expand_pieces(pieces, unit)
+
+  proved require every entry in pieces { entry.1.is_valid() }
+  claim succeeds == whole.is_accepted()
+  claim if succeeds { result.has_wordings(whole.wordings, unit) }
+
+  proof a_refusal_stands(pieces, unit)
   var builder = Builder {}
-  for (at, piece) in scan(text) {
-    match piece {
-      :letters(letters) => match unit {
-        :word => builder.add_word(letters, at)
-        :character => for char in letters.chars { builder.add_character(char) }
-      }
-      :space => builder.add_space()
-      :open(bracket) => builder.open(bracket, at)
-      :bar => builder.next_alternative(at)
-      :close(bracket) => builder.close(bracket, at)
-    }
+  for done, (at, piece) in pieces {
+    // The graph so far has the readings of the text so far.
+    invariant builder.stands_for(expand_pieces(pieces[..done], unit))
+
+    builder.add_piece(piece, at, unit, proof_only(expand_pieces(pieces[..done], unit)))
   }
 
+  proof ends_read_wordings(builder.nodes, builder.ends, whole.wordings, unit)
   builder.finish()
 }
 
@@ -66,6 +70,10 @@ table mark(char: Char) -> Piece? {
 
 // Returns the text's pieces, each with the offset where it starts.
 fn scan(text: Str) -> List<(Size, Piece)> fails NotationError {
+  claim if succeeds {
+    every entry in result { entry.1.is_valid() }
+  }
+
   var pieces = List<(Size, Piece)>(), escape_at: Size? = none
   for (at, char) in unicode.char_indices(text) {
     if escape_at.take() is some(backslash) {
@@ -114,17 +122,77 @@ type Builder {
   groups: List<Group> = [],
 }
 
+// `state` lists the wordings of the text so far, and is only there for the proof.
+fn Builder.add_piece(edit self, piece: Piece, at: Size, unit: Unit, state: ProofOnly<Expansion>)
+    fails NotationError {
+  proved require @stands_for(state), state.unit == unit, piece.is_valid()
+  claim fails == state.after_piece(piece).is_refused()
+  claim if succeeds { @stands_for(state.after_piece(piece)) }
+
+  match piece {
+    :letters(letters) => match unit {
+      :word => {
+        @add_word(letters, at)
+        proof word_is_covered(old self, self, state, letters)
+      }
+      :character => @add_characters(letters, state)
+    }
+    :space => {
+      @add_space()
+      proof space_is_covered(old self, self, state)
+    }
+    :open(bracket) => @open(bracket, at)
+    :bar => {
+      @next_alternative(at)
+      proof bar_is_covered(old self, self, state)
+    }
+    :close(bracket) => {
+      @close(bracket, at)
+      proof close_is_covered(old self, self, state, bracket)
+    }
+  }
+}
+
 fn Builder.add_word(edit self, word: Str, at: Size) fails NotationError {
   if @ends.touching is not none { fail NotationError { fault: :split_word, at } }
-  from = @join_all(@ends)
-  @ends = Ends { touching: @add(:token(from, word)) }
+  @add_token(word)
+}
+
+fn Builder.add_characters(edit self, letters: Str, state: ProofOnly<Expansion>) {
+  proved require @stands_for(state), state.unit == :character, is_word(chars_of(letters))
+  claim @stands_for(state.after_text(chars_of(letters)))
+
+  spec var done: [Char] = []
+  for char in letters.chars {
+    invariant done + chars_of(_rest) == chars_of(letters)
+    invariant @stands_for(state.after_text(done))
+
+    spec was = self
+    @add_character(char)
+    proof character_is_covered(was, self, state.after_text(done), char)
+    spec done = done + [char]
+  }
 }
 
 // A space only becomes a token here, once it's known to stand between two characters.
 fn Builder.add_character(edit self, char: Char) {
   if @ends.spaced is some(spaced) { @ends.spaced = @add(:token(spaced, " ")) }
+  @add_token("{char}")
+}
+
+// Adds a token to the end of every reading.
+fn Builder.add_token(edit self, take token: Text) {
+  claim extends(old @nodes, @nodes) and @ends.are_touching(@nodes)
+  claim if (old @ends).are_in(old @nodes) {
+    every tokens: List<Text> {
+      node_reads(@nodes, @ends.touching, tokens)
+        == (ends_with_token(tokens, token)
+          and (old @ends).read(old @nodes, tokens[..tokens.size - 1]))
+    }
+  }
+
   from = @join_all(@ends)
-  @ends = Ends { touching: @add(:token(from, "{char}")) }
+  @ends = Ends { touching: @add(:token(from, token)) }
 }
 
 fn Builder.add_space(edit self) {
@@ -162,6 +230,11 @@ fn Builder.finish(take self) -> Reference fails NotationError {
 }
 
 fn Builder.merge(edit self, a: Ends, b: Ends) -> Ends {
+  claim extends(old @nodes, @nodes)
+  claim if a.are_in(old @nodes) and b.are_in(old @nodes) {
+    is_merge(old @nodes, a, b, @nodes, result)
+  }
+
   Ends {
     empty: @join(a.empty, b.empty),
     touching: @join(a.touching, b.touching),
@@ -170,6 +243,13 @@ fn Builder.merge(edit self, a: Ends, b: Ends) -> Ends {
 }
 
 fn Builder.join_all(edit self, ends: Ends) -> Size {
+  claim extends(old @nodes, @nodes)
+  claim if ends.are_in(old @nodes) {
+    result < @nodes.size and every tokens: List<Text> {
+      reads(@nodes, result, tokens) == ends.read(old @nodes, tokens)
+    }
+  }
+
   started = @join(ends.touching, ends.spaced)
   @join(ends.empty, started) else panic("every text has a reading")
 }
@@ -177,12 +257,20 @@ fn Builder.join_all(edit self, ends: Ends) -> Size {
 // Returns a node with the readings of both, or none if neither has any. The earlier node goes on
 // the left, which wins a tie, so that the space in "[grey | gray]" doesn't give it to the second.
 fn Builder.join(edit self, a: Size?, b: Size?) -> Size? {
+  claim extends(old @nodes, @nodes)
+  claim if is_node(old @nodes, a) and is_node(old @nodes, b) {
+    is_join(old @nodes, a, b, @nodes, result)
+  }
+
   left = a else return b
   right = b else return a
   if left == right { left } else { @add(:either(min(left, right), max(left, right))) }
 }
 
 fn Builder.add(edit self, take node: Node) -> Size {
+  claim @nodes == old @nodes + [node] and result == old @nodes.size
+  claim extends(old @nodes, @nodes)
+
   @nodes.push(node)
   @nodes.size - 1
 }

@@ -31,7 +31,6 @@ fn resampled_interval(items: [Pair], resampling: Resampling) -> Interval {
   for draw in 0..resampling.draws {
     invariant rng == generator_for(resampling, items, draw)
     invariant identical(differences, drawn_differences(items, resampling, draw))
-    invariant differences.all(value => not value.is_nan())
 
     differences.push(resample(items, edit rng).difference())
   }

@@ -11,7 +11,4 @@ proof fn place_bounds_counts(values: [F64], sorted: [F64], at: Int) {
   claim values.count(value => value >= sorted[at]) >= values.size - at
 
   prove sorted[..at + 1].count(value => value <= sorted[at]) == at + 1
-  prove sorted[at..].count(value => value >= sorted[at]) == sorted.size - at
-  prove sorted.count(value => value <= sorted[at]) >= at + 1
-  prove sorted.count(value => value >= sorted[at]) >= sorted.size - at
 }

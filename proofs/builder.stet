@@ -1,0 +1,382 @@
+// Why a Builder's graph has the right readings. None of this is compiled.
+//
+// An Expansion takes the same pieces as a Builder, but lists every wording in full. After each
+// piece, the builder's nodes read just the tokens of those wordings.
+
+part of scoring
+
+spec data Expansion {
+  unit: Unit,
+  wordings: List<List<Char>> = [[]],
+  groups: List<OpenGroup> = [],
+  is_malformed: Bool = false,
+  splits_word: Bool = false,
+}
+
+spec data OpenGroup {
+  bracket: Bracket,
+  entry: List<List<Char>>,
+  finished: List<List<Char>> = [],
+  has_bar: Bool = false,
+}
+
+spec fn Expansion.is_refused(self) -> Bool { @is_malformed or (@unit == :word and @splits_word) }
+
+spec fn followed_by(wordings: [[Char]], chars: [Char]) -> [[Char]] {
+  wordings.map(wording => wording + chars)
+}
+
+spec fn Expansion.after_text(self, chars: [Char]) -> Expansion {
+  Expansion { ..self, wordings: followed_by(@wordings, chars) }
+}
+
+spec fn Expansion.after_open(self, bracket: Bracket) -> Expansion {
+  Expansion { ..self, groups: @groups + [OpenGroup { bracket, entry: @wordings }] }
+}
+
+spec fn Expansion.after_bar(self) -> Expansion {
+  group = @groups.last() else return Expansion { ..self, is_malformed: true }
+  if group.bracket != :square { return Expansion { ..self, is_malformed: true } }
+  barred = OpenGroup { ..group, finished: group.finished + @wordings, has_bar: true }
+  Expansion { ..self, wordings: group.entry, groups: @groups[..@groups.size - 1] + [barred] }
+}
+
+spec fn Expansion.after_close(self, bracket: Bracket) -> Expansion {
+  group = @groups.last() else return Expansion { ..self, is_malformed: true }
+  if group.bracket != bracket or (bracket == :square and not group.has_bar) {
+    return Expansion { ..self, is_malformed: true }
+  }
+
+  others = if bracket == :round { group.entry } else { group.finished }
+  Expansion { ..self, wordings: others + @wordings, groups: @groups[..@groups.size - 1] }
+}
+
+// How a wording ends, as in `Ends`.
+spec type Ending = empty | touching | spaced
+
+spec fn ending_of(wording: [Char], unit: Unit) -> Ending {
+  if ends_in_letter(wording) { return :touching }
+  if tokens_of(wording, unit).size == 0 { :empty } else { :spaced }
+}
+
+// Whether some wording with this ending has these tokens.
+spec fn gives(wordings: [[Char]], unit: Unit, ending: Ending, tokens: [[u8]]) -> Bool {
+  opaque
+
+  any wording in wordings {
+    ending_of(wording, unit) == ending and tokens_of(wording, unit) == tokens
+  }
+}
+
+spec fn gives_any(wordings: [[Char]], unit: Unit, tokens: [[u8]]) -> Bool {
+  gives(wordings, unit, :empty, tokens)
+    or gives(wordings, unit, :touching, tokens)
+    or gives(wordings, unit, :spaced, tokens)
+}
+
+spec fn without_last(tokens: [[u8]]) -> [[u8]] { tokens[..max(tokens.size - 1, 0)] }
+
+spec fn ends_with_token(tokens: [[u8]], token: [u8]) -> Bool {
+  tokens.size > 0 and tokens[tokens.size - 1] == token
+}
+
+proof fn character_gives(wordings: [[Char]], char: Char, tokens: [[u8]]) {
+  spec longer = followed_by(wordings, [char])
+  spec before = without_last(tokens)
+
+  require not char.is_space()
+
+  claim not gives(longer, :character, :empty, tokens)
+  claim not gives(longer, :character, :spaced, tokens)
+  claim gives(longer, :character, :touching, tokens)
+    == (ends_with_token(tokens, "{char}".bytes)
+      and (gives(wordings, :character, :empty, before)
+        or gives(wordings, :character, :touching, before)
+        or (ends_with_token(before, " ".bytes)
+          and gives(wordings, :character, :spaced, without_last(before)))))
+}
+
+spec fn is_word(chars: [Char]) -> Bool {
+  chars.size > 0 and every char in chars { not char.is_space() }
+}
+
+spec fn bytes_of(chars: [Char]) -> [u8] { chars.flat_map(char => "{char}".bytes) }
+
+proof fn chars_spell_text(text: Str) { claim bytes_of(chars_of(text)) == text.bytes }
+
+proof fn word_is_one_token(wording: [Char], word: [Char]) {
+  require is_word(word), not ends_in_letter(wording)
+  claim tokens_of(wording + word, :word) == tokens_of(wording, :word) + [bytes_of(word)]
+
+  if word.size > 1 { word_is_one_token(wording, word[..word.size - 1]) }
+}
+
+proof fn word_gives(wordings: [[Char]], word: [Char], tokens: [[u8]]) {
+  spec longer = followed_by(wordings, word)
+
+  require is_word(word), not wordings.any(wording => ends_in_letter(wording))
+
+  claim not gives(longer, :word, :empty, tokens)
+  claim not gives(longer, :word, :spaced, tokens)
+  claim gives(longer, :word, :touching, tokens)
+    == (ends_with_token(tokens, bytes_of(word))
+      and gives_any(wordings, :word, without_last(tokens)))
+
+  prove every wording in wordings {
+    tokens_of(wording + word, :word) == tokens_of(wording, :word) + [bytes_of(word)]
+  } by {
+    word_is_one_token(wording, word)
+  }
+}
+
+spec fn is_node(nodes: [Node], node: Size?) -> Bool {
+  if node is some(at) { at < nodes.size } else { true }
+}
+
+spec fn node_reads(nodes: [Node], node: Size?, tokens: [Text]) -> Bool {
+  node is some(at) and reads(nodes, at, tokens)
+}
+
+spec fn Ends.are_in(self, nodes: [Node]) -> Bool {
+  is_node(nodes, @empty) and is_node(nodes, @touching) and is_node(nodes, @spaced)
+}
+
+spec fn Ends.read(self, nodes: [Node], tokens: [Text]) -> Bool {
+  node_reads(nodes, @empty, tokens)
+    or node_reads(nodes, @touching, tokens)
+    or node_reads(nodes, @spaced, tokens)
+}
+
+// Each end reads just the tokens of the wordings that end in its way.
+spec fn Ends.cover(self, nodes: [Node], wordings: [[Char]], unit: Unit) -> Bool {
+  opaque
+
+  @are_in(nodes)
+    and (@touching is not none) == wordings.any(wording => ends_in_letter(wording))
+    and every tokens: List<Text> { @agree_on(nodes, wordings, unit, tokens) }
+}
+
+spec fn Ends.agree_on(self, nodes: [Node], wordings: [[Char]], unit: Unit, tokens: [Text]) -> Bool {
+  node_reads(nodes, @empty, tokens) == gives(wordings, unit, :empty, tokens)
+    and node_reads(nodes, @touching, tokens) == gives(wordings, unit, :touching, tokens)
+    and node_reads(nodes, @spaced, tokens) == gives(wordings, unit, :spaced, tokens)
+}
+
+spec fn Group.stands_for(self, nodes: [Node], open: OpenGroup, unit: Unit) -> Bool {
+  @bracket == open.bracket
+    and (@finished is not none) == open.has_bar
+    and open.entry.size > 0
+    and @entry.cover(nodes, open.entry, unit)
+    and (@finished else Ends {}).cover(nodes, open.finished, unit)
+}
+
+spec fn Builder.stands_for(self, state: Expansion) -> Bool {
+  not state.is_refused()
+    and state.wordings.size > 0
+    and @ends.cover(@nodes, state.wordings, state.unit)
+    and @groups.size == state.groups.size
+    and every at, group in @groups { group.stands_for(@nodes, state.groups[at], state.unit) }
+}
+
+// The nodes that were there read what they did, and so cover what they did.
+spec fn extends(nodes: [Node], more: [Node]) -> Bool {
+  nodes.size <= more.size and every at in 0..nodes.size {
+    every tokens: List<Text> { reads(more, at, tokens) == reads(nodes, at, tokens) }
+  }
+}
+
+proof fn groups_still_stand(builder: Builder, more: [Node], state: Expansion) {
+  require builder.stands_for(state), extends(builder.nodes, more)
+  claim every at, group in builder.groups { group.stands_for(more, state.groups[at], state.unit) }
+}
+
+// `joined`, which is one of `more`, reads what a or b does.
+spec fn is_join(nodes: [Node], a: Size?, b: Size?, more: [Node], joined: Size?) -> Bool {
+  is_node(more, joined)
+    and (joined is none) == (a is none and b is none)
+    and every tokens: List<Text> {
+      node_reads(more, joined, tokens)
+        == (node_reads(nodes, a, tokens) or node_reads(nodes, b, tokens))
+    }
+}
+
+spec fn is_merge(nodes: [Node], a: Ends, b: Ends, more: [Node], merged: Ends) -> Bool {
+  is_join(nodes, a.empty, b.empty, more, merged.empty)
+    and is_join(nodes, a.touching, b.touching, more, merged.touching)
+    and is_join(nodes, a.spaced, b.spaced, more, merged.spaced)
+}
+
+proof fn merge_covers(
+  nodes: [Node],
+  others: Ends,
+  ends: Ends,
+  more: [Node],
+  merged: Ends,
+  listed: [[Char]],
+  state: Expansion,
+) {
+  spec unit = state.unit
+
+  require is_merge(nodes, others, ends, more, merged)
+  require others.cover(nodes, listed, unit), ends.cover(nodes, state.wordings, unit)
+
+  claim merged.cover(more, listed + state.wordings, unit)
+}
+
+proof fn space_is_covered(was: Builder, now: Builder, state: Expansion) {
+  spec next = state.after_text([' '])
+
+  require was.stands_for(state), extends(was.nodes, now.nodes), now.groups == was.groups
+  require now.ends.empty == was.ends.empty, now.ends.touching is none
+  require is_join(was.nodes, was.ends.touching, was.ends.spaced, now.nodes, now.ends.spaced)
+
+  claim now.stands_for(next)
+
+  prove every tokens: List<Text> {
+    now.ends.agree_on(now.nodes, next.wordings, state.unit, tokens)
+  } by {
+    prove was.ends.agree_on(was.nodes, state.wordings, state.unit, tokens)
+  }
+}
+
+proof fn word_is_covered(was: Builder, now: Builder, state: Expansion, word: Str) {
+  spec next = state.after_text(chars_of(word))
+
+  require was.stands_for(state), extends(was.nodes, now.nodes), now.groups == was.groups
+  require state.unit == :word, is_word(chars_of(word)), was.ends.touching is none
+  require now.ends.are_touching(now.nodes)
+  require every tokens: List<Text> {
+    node_reads(now.nodes, now.ends.touching, tokens)
+      == (ends_with_token(tokens, word) and was.ends.read(was.nodes, tokens[..tokens.size - 1]))
+  }
+
+  claim now.stands_for(next)
+
+  groups_still_stand(was, now.nodes, state)
+  chars_spell_text(word)
+  prove every tokens: List<Text> { now.ends.agree_on(now.nodes, next.wordings, :word, tokens) } by {
+    if tokens.size > 0 {
+      prove was.ends.agree_on(was.nodes, state.wordings, :word, tokens[..tokens.size - 1])
+    }
+
+    word_gives(state.wordings, chars_of(word), tokens)
+  }
+
+  prove ends_in_letter(next.wordings[0])
+}
+
+spec fn Ends.are_touching(self, nodes: [Node]) -> Bool {
+  @empty is none and @spaced is none and @touching is some(at) and at < nodes.size
+}
+
+// What a character can follow: any reading, but with a space after those that end in whitespace.
+spec fn Ends.read_with_space(self, nodes: [Node], tokens: [Text]) -> Bool {
+  node_reads(nodes, @empty, tokens)
+    or node_reads(nodes, @touching, tokens)
+    or (ends_with_token(tokens, " ") and node_reads(nodes, @spaced, tokens[..tokens.size - 1]))
+}
+
+proof fn character_is_covered(was: Builder, now: Builder, state: Expansion, char: Char) {
+  spec next = state.after_text([char])
+
+  require was.stands_for(state), extends(was.nodes, now.nodes), now.groups == was.groups
+  require state.unit == :character, not char.is_space()
+  require now.ends.are_touching(now.nodes)
+  require every tokens: List<Text> {
+    node_reads(now.nodes, now.ends.touching, tokens)
+      == (ends_with_token(tokens, "{char}")
+        and was.ends.read_with_space(was.nodes, tokens[..tokens.size - 1]))
+  }
+
+  claim now.stands_for(next)
+
+  groups_still_stand(was, now.nodes, state)
+  prove every tokens: List<Text> {
+    now.ends.agree_on(now.nodes, next.wordings, :character, tokens)
+  } by {
+    if tokens.size > 0 {
+      prove was.ends.agree_on(was.nodes, state.wordings, :character, tokens[..tokens.size - 1])
+    }
+
+    character_gives(state.wordings, char, tokens)
+  }
+}
+
+proof fn bar_is_covered(was: Builder, now: Builder, state: Expansion) {
+  spec top = was.groups.size - 1
+  spec earlier = was.groups[top].finished else Ends {}
+  spec finished = now.groups[top].finished else Ends {}
+
+  require was.stands_for(state), extends(was.nodes, now.nodes), not state.after_bar().is_refused()
+  require now.groups.size == was.groups.size, now.groups[..top] == was.groups[..top]
+  require now.groups[top] == Group { ..was.groups[top], finished },
+    now.ends == was.groups[top].entry
+  require is_merge(was.nodes, earlier, was.ends, now.nodes, finished)
+
+  claim now.stands_for(state.after_bar())
+
+  groups_still_stand(was, now.nodes, state)
+  listed = state.groups[top].finished
+  merge_covers(was.nodes, earlier, was.ends, now.nodes, finished, listed, state)
+}
+
+proof fn close_is_covered(was: Builder, now: Builder, state: Expansion, bracket: Bracket) {
+  spec top = was.groups.size - 1
+  spec group = was.groups[top]
+  spec others = if bracket == :round { group.entry } else { group.finished else Ends {} }
+
+  require was.stands_for(state), extends(was.nodes, now.nodes)
+  require not state.after_close(bracket).is_refused(), now.groups == was.groups[..top]
+  require is_merge(was.nodes, others, was.ends, now.nodes, now.ends)
+
+  claim now.stands_for(state.after_close(bracket))
+
+  groups_still_stand(was, now.nodes, state)
+}
+
+spec fn Expansion.after_piece(self, piece: Piece) -> Expansion {
+  match piece {
+    :letters(letters) => Expansion {
+      ..@after_text(chars_of(letters)),
+      splits_word: @splits_word or @wordings.any(wording => ends_in_letter(wording)),
+    }
+    :space => @after_text([' '])
+    :open(bracket) => @after_open(bracket)
+    :bar => @after_bar()
+    :close(bracket) => @after_close(bracket)
+  }
+}
+
+spec fn expand_pieces(pieces: [(Size, Piece)], unit: Unit) -> Expansion {
+  claim result.unit == unit
+
+  last = pieces.last() else return Expansion { unit }
+  expand_pieces(pieces[..pieces.size - 1], unit).after_piece(last.1)
+}
+
+spec fn Piece.is_valid(self) -> Bool {
+  if self is :letters(letters) { is_word(chars_of(letters)) } else { true }
+}
+
+spec fn Expansion.is_accepted(self) -> Bool { not @is_refused() and @groups.size == 0 }
+
+proof fn a_refusal_stands(pieces: [(Size, Piece)], unit: Unit) {
+  claim every done in 0..pieces.size + 1 {
+    if expand_pieces(pieces[..done], unit).is_refused() { expand_pieces(pieces, unit).is_refused() }
+  }
+
+  if pieces.size > 0 { a_refusal_stands(pieces[..pieces.size - 1], unit) }
+}
+
+spec fn Reference.has_wordings(self, wordings: [[Char]], unit: Unit) -> Bool {
+  every tokens: List<Text> {
+    @permits(tokens) == any wording in wordings { tokens_of(wording, unit) == tokens }
+  }
+}
+
+proof fn ends_read_wordings(nodes: [Node], ends: Ends, wordings: [[Char]], unit: Unit) {
+  require ends.cover(nodes, wordings, unit)
+  claim every tokens: List<Text> {
+    ends.read(nodes, tokens) == any wording in wordings { tokens_of(wording, unit) == tokens }
+  }
+}
