@@ -34,7 +34,14 @@ pub fn Reference.characters(text: Str) -> Reference fails NotationError { parse(
 
 type Unit = word | character
 
-fn parse(text: Str, unit: Unit) -> Reference fails NotationError { build(scan(text), unit) }
+fn parse(text: Str, unit: Unit) -> Reference fails NotationError {
+  spec end = Cursor.start(unit).after_all(chars_of(text))
+
+  claim succeeds == (end.state.is_accepted() and not end.is_escaped)
+  claim if succeeds { result.has_wordings(end.state.wordings, unit) }
+
+  build(scan(text, proof_only(unit)), unit)
+}
 
 fn build(pieces: [(Size, Piece)], unit: Unit) -> Reference fails NotationError {
   spec whole = expand_pieces(pieces, unit)
@@ -69,13 +76,27 @@ table mark(char: Char) -> Piece? {
 }
 
 // Returns the text's pieces, each with the offset where it starts.
-fn scan(text: Str) -> List<(Size, Piece)> fails NotationError {
+fn scan(text: Str, unit: ProofOnly<Unit>) -> List<(Size, Piece)> fails NotationError {
+  spec end = Cursor.start(unit).after_all(chars_of(text))
+
   claim if succeeds {
-    every entry in result { entry.1.is_valid() }
+    result.all(entry => entry.1.is_valid()) and end == cursor_after(result, unit, false)
   }
 
-  var pieces = List<(Size, Piece)>(), escape_at: Size? = none
-  for (at, char) in unicode.char_indices(text) {
+  claim if fails { end.state.is_malformed or end.is_escaped }
+
+  var pieces = List<(Size, Piece)>(), escape_at: Size? = none, at: Size = 0
+  spec var done: [Char] = []
+  for char in text.chars {
+    invariant done + chars_of(_rest) == chars_of(text)
+    invariant pieces.all(entry => entry.1.is_valid())
+    invariant Cursor.start(unit).after_all(done)
+      == cursor_after(pieces, unit, escape_at is not none)
+
+    prove Cursor.start(unit).after_all(done + [char])
+      == Cursor.start(unit).after_all(done).after_char(char)
+    spec done = done + [char]
+    proof one_after_another(Cursor.start(unit), done, chars_of(text)[done.size..])
     if escape_at.take() is some(backslash) {
       if char != '\\' and mark(char) is none {
         fail NotationError { fault: :bad_escape, at: backslash }
@@ -91,13 +112,25 @@ fn scan(text: Str) -> List<(Size, Piece)> fails NotationError {
     } else {
       add_letter(edit pieces, char, at)
     }
+
+    at += char.utf8_size()
   }
 
-  if escape_at is some(at) { fail NotationError { fault: :bad_escape, at } }
+  if escape_at is some(backslash) { fail NotationError { fault: :bad_escape, at: backslash } }
   pieces
 }
 
 fn add_letter(edit pieces: List<(Size, Piece)>, char: Char, at: Size) {
+  claim every unit: Unit {
+    cursor_after(pieces, unit, false) == cursor_after(old pieces, unit, false).after_letter(char)
+  } by {
+    letter_is_added(old pieces, pieces, char, unit)
+  }
+
+  claim if not char.is_space() and (old pieces).all(entry => entry.1.is_valid()) {
+    pieces.all(entry => entry.1.is_valid())
+  }
+
   if edit pieces.last() is some((_, :letters(letters))) {
     letters.push_char(char)
   } else {
