@@ -25,12 +25,34 @@ pub NotationError is Shown {
 
 // Reads a reference whose tokens are words, such as "(well) it [is not | isn't] late". Groups can
 // be nested, an alternative can be empty, and a backslash makes any of ( ) [ ] | \ literal.
-pub fn Reference.words(text: Str) -> Reference fails NotationError { parse(text, :word) }
+pub fn Reference.words(text: Str) -> Reference fails NotationError {
+  // Valid text that splits no word is accepted, and has just the readings that were written.
+  claim every phrase: Phrase {
+    if phrase.is_written_as(text) {
+      if succeeds { result.has_wordings(phrase.wordings(), :word) } else { phrase.splits_word() }
+    }
+  } by {
+    whole_phrase_is_expanded(phrase, :word)
+  }
+
+  parse(text, :word)
+}
 
 // Reads a reference whose tokens are characters, in the same notation. Here a bracket may split a
 // word, as in "colo(u)r". Each reading is split as `characters` splits an output, so "a (b) c" has
 // one space if the b is left out.
-pub fn Reference.characters(text: Str) -> Reference fails NotationError { parse(text, :character) }
+pub fn Reference.characters(text: Str) -> Reference fails NotationError {
+  // Valid text is accepted, and has just the readings that were written.
+  claim every phrase: Phrase {
+    if phrase.is_written_as(text) {
+      succeeds and result.has_wordings(phrase.wordings(), :character)
+    }
+  } by {
+    whole_phrase_is_expanded(phrase, :character)
+  }
+
+  parse(text, :character)
+}
 
 type Unit = word | character
 

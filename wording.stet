@@ -1,9 +1,99 @@
-// What text means, for the claims on reading it. None of this is compiled.
+// What the notation means, for the claims on reading it. None of this is compiled.
+//
+// A wording is the plain text that's left once every choice is made, and a reading is its tokens.
 
 part of scoring
 
-// A wording is plain text, with no notation left in it.
+// The grammar. A text is valid notation if it's how some Phrase is written.
+pub spec type Phrase =
+  | plain(List<Char>)
+  | then(Phrase, Phrase)
+  | optional(Phrase)
+  | choice(Alternatives)
+
+pub spec type Alternatives = two(Phrase, Phrase) | more(Alternatives, Phrase)
+
+pub spec fn Phrase.is_written_as(self, text: Str) -> Bool { @written() == chars_of(text) }
+
 pub spec fn chars_of(text: Str) -> [Char] { text.chars.remaining() }
+
+spec fn Phrase.written(self) -> [Char] {
+  match self {
+    :plain(chars) => chars.flat_map(char => escaped(char))
+    :then(first, second) => first.written() + second.written()
+    :optional(inner) => ['('] + inner.written() + [')']
+    :choice(alternatives) => ['['] + alternatives.written() + [']']
+  }
+}
+
+spec fn Alternatives.written(self) -> [Char] {
+  match self {
+    :two(first, second) => first.written() + ['|'] + second.written()
+    :more(earlier, last) => earlier.written() + ['|'] + last.written()
+  }
+}
+
+spec fn escaped(char: Char) -> [Char] {
+  if char is '(' | ')' | '[' | ']' | '|' | '\\' { ['\\', char] } else { [char] }
+}
+
+pub spec fn Phrase.wordings(self) -> [[Char]] {
+  claim result.size > 0
+
+  match self {
+    :plain(chars) => [chars.map(char => if char.is_space() { ' ' } else { char })]
+    :then(first, second) => combinations(first.wordings(), second.wordings())
+    :optional(inner) => [[]] + inner.wordings()
+    :choice(alternatives) => alternatives.wordings()
+  }
+}
+
+spec fn Alternatives.wordings(self) -> [[Char]] {
+  claim result.size > 0
+
+  match self {
+    :two(first, second) => first.wordings() + second.wordings()
+    :more(earlier, last) => earlier.wordings() + last.wordings()
+  }
+}
+
+spec fn combinations(starts: [[Char]], ends: [[Char]]) -> [[Char]] {
+  ends.flat_map(end => followed_by(starts, end))
+}
+
+spec fn followed_by(wordings: [[Char]], chars: [Char]) -> [[Char]] {
+  wordings.map(wording => wording + chars)
+}
+
+// Whether two parts of the phrase can meet with no whitespace between them, as in "colo(u)r".
+pub spec fn Phrase.splits_word(self) -> Bool {
+  match self {
+    :plain(_) => false
+    :then(first, second) =>
+      first.splits_word() or second.splits_word() or can_touch(first.wordings(), second.wordings())
+    :optional(inner) => inner.splits_word()
+    :choice(alternatives) => alternatives.splits_word()
+  }
+}
+
+spec fn Alternatives.splits_word(self) -> Bool {
+  match self {
+    :two(first, second) => first.splits_word() or second.splits_word()
+    :more(earlier, last) => earlier.splits_word() or last.splits_word()
+  }
+}
+
+spec fn can_touch(starts: [[Char]], ends: [[Char]]) -> Bool {
+  starts.any(wording => ends_in_letter(wording))
+    and ends.any(wording => starts_with_letter(wording))
+}
+
+// The reference permits the tokens of each of these wordings, and nothing else.
+spec fn Reference.has_wordings(self, wordings: [[Char]], unit: Unit) -> Bool {
+  every tokens: List<Text> {
+    @permits(tokens) == any wording in wordings { tokens_of(wording, unit) == tokens }
+  }
+}
 
 // By words, a token is a run of letters, where a letter is anything but whitespace. By characters,
 // each letter is a token, and so is the whitespace between two of them, as one space.
@@ -24,4 +114,8 @@ spec fn tokens_of(wording: [Char], unit: Unit) -> [[u8]] {
 
 spec fn ends_in_letter(wording: [Char]) -> Bool {
   wording.last() is some(char) and not char.is_space()
+}
+
+spec fn starts_with_letter(wording: [Char]) -> Bool {
+  wording.first() is some(char) and not char.is_space()
 }

@@ -22,10 +22,6 @@ spec data OpenGroup {
 
 spec fn Expansion.is_refused(self) -> Bool { @is_malformed or (@unit == :word and @splits_word) }
 
-spec fn followed_by(wordings: [[Char]], chars: [Char]) -> [[Char]] {
-  wordings.map(wording => wording + chars)
-}
-
 spec fn Expansion.after_text(self, chars: [Char]) -> Expansion {
   Expansion { ..self, wordings: followed_by(@wordings, chars) }
 }
@@ -366,12 +362,6 @@ proof fn a_refusal_stands(pieces: [(Size, Piece)], unit: Unit) {
   }
 
   if pieces.size > 0 { a_refusal_stands(pieces[..pieces.size - 1], unit) }
-}
-
-spec fn Reference.has_wordings(self, wordings: [[Char]], unit: Unit) -> Bool {
-  every tokens: List<Text> {
-    @permits(tokens) == any wording in wordings { tokens_of(wording, unit) == tokens }
-  }
 }
 
 proof fn ends_read_wordings(nodes: [Node], ends: Ends, wordings: [[Char]], unit: Unit) {
