@@ -76,10 +76,55 @@ proof fn chain_has_one_reading(nodes: [Node], tokens: [Text], at: Int, reading: 
 }
 
 // Splits an output at whitespace, to grade it against a reference from `Reference.words`.
-pub fn words(text: Str) -> List<Text> { unicode.words(text).map(word => Text(word)) }
+pub fn words(text: Str) -> List<Text> {
+  claim result == tokens_of(chars_of(text), :word)
+
+  // `unicode.words` splits in the same way, but has no claim that says so.
+  var tokens = List<Text>(), start = 0, at = 0
+  spec var done: [Char] = []
+  for char in text.chars {
+    invariant done + chars_of(_rest) == chars_of(text)
+    invariant 0 <= start <= at <= text.size and _rest.bytes == text.bytes[at..]
+    invariant (start < at) == ends_in_letter(done)
+    invariant tokens_of(done, :word) == with_word(tokens, text.bytes[start..at])
+
+    prove text.bytes[at..at + char.utf8_size()] == "{char}".bytes
+    spec done = done + [char]
+    if char.is_space() {
+      if start < at { tokens.push(text[start..at]) }
+      start = at + char.utf8_size()
+    }
+
+    at += char.utf8_size()
+  }
+
+  if start < at { tokens.push(text[start..at]) }
+  tokens
+}
+
+spec fn with_word(tokens: [[u8]], word: [u8]) -> [[u8]] {
+  if word.size == 0 { tokens } else { tokens + [word] }
+}
 
 // Splits an output into Unicode code points, to grade it against a reference from
 // `Reference.characters`. Whitespace between two words is one space, and at the ends it's dropped.
 pub fn characters(text: Str) -> List<Text> {
-  unicode.words(text).join(" ").char_list().map(char => "{char}")
+  claim result == tokens_of(chars_of(text), :character)
+
+  var tokens = List<Text>(), is_in_word = false
+  spec var done: [Char] = []
+  for char in text.chars {
+    invariant done + chars_of(_rest) == chars_of(text)
+    invariant tokens == tokens_of(done, :character) and is_in_word == ends_in_letter(done)
+
+    spec done = done + [char]
+    if not char.is_space() {
+      if not is_in_word and not tokens.is_empty() { tokens.push(" ") }
+      tokens.push("{char}")
+    }
+
+    is_in_word = not char.is_space()
+  }
+
+  tokens
 }
