@@ -97,7 +97,8 @@ table mark(char: Char) -> Piece? {
   else => none
 }
 
-// Returns the text's pieces, each with the offset where it starts.
+// Returns the text's pieces, each with the offset where it starts. They're the same for both units,
+// so `unit` is only there for the proof.
 fn scan(text: Str, unit: ProofOnly<Unit>) -> List<(Size, Piece)> fails NotationError {
   spec end = Cursor.start(unit).after_all(chars_of(text))
 
@@ -111,7 +112,6 @@ fn scan(text: Str, unit: ProofOnly<Unit>) -> List<(Size, Piece)> fails NotationE
   spec var done: [Char] = []
   for char in text.chars {
     invariant done + chars_of(_rest) == chars_of(text)
-    invariant pieces.all(entry => entry.1.is_valid())
     invariant Cursor.start(unit).after_all(done)
       == cursor_after(pieces, unit, escape_at is not none)
 

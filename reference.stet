@@ -60,21 +60,6 @@ pub fn Reference.exact(tokens: [Text]) -> Reference {
   Reference { nodes, end: tokens.size }
 }
 
-proof fn chain_has_one_reading(nodes: [Node], tokens: [Text], at: Int, reading: [Text]) {
-  require nodes.size == tokens.size + 1, nodes[0] is :start
-  require every i, token in tokens {
-    nodes[i + 1] is :token(from, held) and from == i and held == token
-  }
-
-  require reads(nodes, at, reading)
-  decreases at
-  claim reading == tokens[..at]
-
-  if at > 0 {
-    chain_has_one_reading(nodes, tokens, at - 1, reading[..reading.size - 1])
-  }
-}
-
 // Splits an output at whitespace, to grade it against a reference from `Reference.words`.
 pub fn words(text: Str) -> List<Text> {
   claim result == tokens_of(chars_of(text), :word)
@@ -88,7 +73,6 @@ pub fn words(text: Str) -> List<Text> {
     invariant (start < at) == ends_in_letter(done)
     invariant tokens_of(done, :word) == with_word(tokens, text.bytes[start..at])
 
-    prove text.bytes[at..at + char.utf8_size()] == "{char}".bytes
     spec done = done + [char]
     if char.is_space() {
       if start < at { tokens.push(text[start..at]) }
@@ -100,10 +84,6 @@ pub fn words(text: Str) -> List<Text> {
 
   if start < at { tokens.push(text[start..at]) }
   tokens
-}
-
-spec fn with_word(tokens: [[u8]], word: [u8]) -> [[u8]] {
-  if word.size == 0 { tokens } else { tokens + [word] }
 }
 
 // Splits an output into Unicode code points, to grade it against a reference from

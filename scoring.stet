@@ -9,7 +9,8 @@
 pub module
 
 part reference, notation, counts, alignment, search, grade, overlap, resampling, comparison, report
-part wording, proofs/builder, proofs/scan, proofs/grammar, proofs/search, proofs/resampling
+part wording
+part proofs/reference, proofs/builder, proofs/scan, proofs/grammar, proofs/search, proofs/resampling
 
 import random
 import unicode

@@ -219,6 +219,7 @@ proof fn merge_covers(
   claim merged.cover(more, listed + state.wordings, unit)
 }
 
+// There's a lemma like this for each kind of piece. Its `require` lines say what the builder did.
 proof fn space_is_covered(was: Builder, now: Builder, state: Expansion) {
   spec next = state.after_text([' '])
 
@@ -356,6 +357,7 @@ spec fn Piece.is_valid(self) -> Bool {
 
 spec fn Expansion.is_accepted(self) -> Bool { not @is_refused() and @groups.size == 0 }
 
+// So the code may stop at the first fault, though an Expansion reads on.
 proof fn a_refusal_stands(pieces: [(Size, Piece)], unit: Unit) {
   claim every done in 0..pieces.size + 1 {
     if expand_pieces(pieces[..done], unit).is_refused() { expand_pieces(pieces, unit).is_refused() }

@@ -11,7 +11,6 @@ proof fn whole_phrase_is_expanded(phrase: Phrase, unit: Unit) {
   claim end.state.is_accepted() or (unit == :word and phrase.splits_word())
 
   phrase_is_expanded(phrase, Cursor.start(unit))
-  nothing_comes_first(phrase.wordings())
 }
 
 // The cursor has moved on from `from`, past some balanced text that has these wordings.
@@ -45,8 +44,6 @@ proof fn phrase_is_expanded(phrase: Phrase, from: Cursor) {
     }
     :optional(inner) => {
       phrase_is_expanded(inner, from.after_char('('))
-      between_marks(from, '(', inner.written(), ')')
-      combinations_split(from.state.wordings, [[]], inner.wordings())
       nothing_comes_last(from.state.wordings)
     }
     :choice(alternatives) => {
@@ -97,15 +94,6 @@ proof fn alternatives_are_expanded(alternatives: Alternatives, from: Cursor) {
       before = inside.after_all(earlier.written())
       alternatives_are_expanded(earlier, from)
       phrase_is_expanded(last, before.after_char('|'))
-      around_a_bar(inside, earlier.written(), last.written())
-      one_more_alternative(
-        from.state,
-        before,
-        earlier.wordings(),
-        earlier.splits_word(),
-        true,
-        last,
-      )
     }
   }
 }
@@ -125,8 +113,6 @@ proof fn one_more_alternative(
   require end.has_passed(barred.state, next.wordings(), next.splits_word())
 
   claim end.is_in_choice(from, wordings + next.wordings(), splits or next.splits_word(), true)
-
-  combinations_split(from.wordings, wordings, next.wordings())
 }
 
 proof fn plain_text_is_expanded(chars: [Char], from: Cursor) {
@@ -172,16 +158,9 @@ proof fn between_marks(from: Cursor, opener: Char, inner: [Char], closer: Char) 
 proof fn around_a_bar(from: Cursor, before: [Char], after: [Char]) {
   claim from.after_all(before + ['|'] + after)
     == from.after_all(before).after_char('|').after_all(after)
-
-  one_after_another(from, before + ['|'], after)
 }
 
-proof fn nothing_comes_first(wordings: [[Char]]) { claim combinations([[]], wordings) == wordings }
 proof fn nothing_comes_last(wordings: [[Char]]) { claim combinations(wordings, [[]]) == wordings }
-
-proof fn combinations_split(a: [[Char]], b: [[Char]], c: [[Char]]) {
-  claim combinations(a, b + c) == combinations(a, b) + combinations(a, c)
-}
 
 proof fn combinations_are_followed(a: [[Char]], b: [[Char]], end: [Char]) {
   claim followed_by(combinations(a, b), end) == combinations(a, followed_by(b, end))
@@ -198,7 +177,6 @@ proof fn combinations_regroup(a: [[Char]], b: [[Char]], c: [[Char]]) {
   if c.last() is some(last) {
     combinations_regroup(a, b, c[..c.size - 1])
     combinations_are_followed(a, b, last)
-    combinations_split(a, combinations(b, c[..c.size - 1]), followed_by(b, last))
   }
 }
 

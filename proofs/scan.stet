@@ -58,8 +58,4 @@ proof fn letter_is_added(was: [(Size, Piece)], now: [(Size, Piece)], char: Char,
   }
 
   claim cursor_after(now, unit, false) == cursor_after(was, unit, false).after_letter(char)
-
-  if was.last() is some((_, :letters(earlier))) {
-    followed_twice(expand_pieces(was[..was.size - 1], unit).wordings, chars_of(earlier), [char])
-  }
 }
