@@ -7,7 +7,7 @@
 
 ## Rules that must always hold
 1. An output that matches any permitted reading has no errors.
-2. My output is graded whole, against a reading that the reference permits, and no other reading or alignment would give it fewer errors.
+2. An output is graded whole, against a reading that the reference permits, and no other reading or alignment would give it fewer errors.
 3. Matches, substitutions and omissions add up exactly to the chosen reading's length.
 4. A collection's rates come from summed counts, never from averaged rates.
 5. No fragment is counted as shared more often than it occurs on either side.

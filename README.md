@@ -62,12 +62,25 @@ Aligning an item takes time, and a byte of memory, for each pair of a reference 
 
 For every call that returns:
 
-- An alignment covers the whole output and a permitted reading, and no other alignment with any permitted reading is more favorable.
-- An output has no errors exactly when it's a permitted reading.
-- Matches, substitutions and omissions add up to the chosen reading's length, and matches, substitutions and extras to the output's.
-- A grade aligns each output with its own reference, and fails only if their numbers differ. Its counts are the sums of the items' counts, and its rate is worked out from those sums.
-- In one item, a fragment is shared as often as it occurs on the side that has fewer. A collection never shares more fragments than either side has.
-- A winner is named only if the whole interval is on its side of a tie, and its error rate is the lower one. If both hold and eight or more items were found to differ, it is named.
-- The step that turns the resampled differences into an interval leaves out no more of them, at either end, than the confidence allows.
+- **References.** Valid notation is accepted, except that by words a bracket mustn't split a word. The reference then permits the readings that were written, and no others. wording.stet defines the notation for these claims. `Reference.exact` permits just its tokens.
+- **No errors.** An output has no errors exactly when it's a permitted reading. `scoring.words` and `scoring.characters` split an output just as a reading is split. So any text that you get by making a reference's choices is counted as having no errors (proved.stet).
+- **Alignment.** It covers the whole output and a permitted reading, and no other alignment with any permitted reading is more favorable.
+- **Counts.** Matches, substitutions and omissions add up to the chosen reading's length, and matches, substitutions and extras to the output's.
+- **Grades.** A grade aligns each output with its own reference, and fails only if their numbers differ. Its counts are the sums of the items' counts, and its rate is worked out from those sums.
+- **Fragments.** In one item, a fragment is shared as often as it occurs on the side that has fewer. A collection's three fragment counts are exactly the sums of its items'.
+- **The interval.** `compare` makes as many draws as you ask for, from your seed. Each picks as many items as there are, the same ones for both systems, and takes the difference of the rates of their summed counts. The interval leaves out no more of those differences, at either end, than your confidence allows, and is the narrowest that does so.
+- **The winner.** A system wins exactly when the whole interval is on its side of a tie, its error rate is the lower one, and the numbers of errors differ on enough items. That's n items, where 2 / 2^n is within the risk that your confidence allows.
 
-"Permitted" there is about the `Reference` once it's been read. That reading the notation gives the right readings is only tested, against a model that lists them all. Also only tested are splitting outputs into tokens, the lists of mistakes, a collection's exact fragment totals and their rates, drawing the resamples and their repeatability, counting the items that differ, and the reports' text. Indexes and overflow are checked at run time wherever they aren't proved.
+### Where the proofs stop
+
+- They don't say that a call returns. Indexes, overflow and the links in a reference's graph are checked at run time wherever they aren't proved.
+- They take Stet's word for what whitespace is, and for its generator's picks being fair. They show that the interval is the bootstrap's, and not that it holds the true difference 95% of the time. One test counts the false winners between equally good systems.
+- Rates are compared as floats, after rounding.
+
+### What's only tested
+
+- That invalid notation and split words are refused, and with which fault and place. Accepting and refusing are compared with a separate reader, on generated text and on every text of up to five marks, letters and spaces.
+- The lists of mistakes and their order, against a plain count.
+- Which of two equally good alignments is shown.
+- Precision, recall, the F-score and `difference()`.
+- The reports' text, and that the same inputs and seed give the same report.
