@@ -1,9 +1,9 @@
 // The spec's first rule, from the two texts that a user has to the count that they get.
-import ./scoring { Phrase, Reference, chars_of }
+import ./scoring { Phrase, Reference }
 
 pub fn errors_by_words(reference: Str, output: Str) -> Int fails scoring.NotationError {
   claim every phrase: Phrase {
-    if phrase.is_written_as(reference) and phrase.wordings().has(chars_of(output)) {
+    if phrase.is_written_as(reference) and phrase.allows(output) {
       if succeeds { result == 0 } else { phrase.splits_word() }
     }
   }
@@ -13,9 +13,7 @@ pub fn errors_by_words(reference: Str, output: Str) -> Int fails scoring.Notatio
 
 pub fn errors_by_characters(reference: Str, output: Str) -> Int fails scoring.NotationError {
   claim every phrase: Phrase {
-    if phrase.is_written_as(reference) and phrase.wordings().has(chars_of(output)) {
-      succeeds and result == 0
-    }
+    if phrase.is_written_as(reference) and phrase.allows(output) { succeeds and result == 0 }
   }
 
   Reference.characters(reference).align(scoring.characters(output)).counts().errors()

@@ -15,7 +15,7 @@ pub spec type Alternatives = two(Phrase, Phrase) | more(Alternatives, Phrase)
 
 pub spec fn Phrase.is_written_as(self, text: Str) -> Bool { @written() == chars_of(text) }
 
-pub spec fn chars_of(text: Str) -> [Char] { text.chars.remaining() }
+spec fn chars_of(text: Str) -> [Char] { text.chars.remaining() }
 
 spec fn Phrase.written(self) -> [Char] {
   match self {
@@ -37,11 +37,20 @@ spec fn escaped(char: Char) -> [Char] {
   if char is '(' | ')' | '[' | ']' | '|' | '\\' { ['\\', char] } else { [char] }
 }
 
+// Whether this text is one of the phrase's wordings. One kind of whitespace may stand for another.
+pub spec fn Phrase.allows(self, text: Str) -> Bool {
+  @wordings().has(with_plain_spaces(chars_of(text)))
+}
+
+spec fn with_plain_spaces(chars: [Char]) -> [Char] {
+  chars.map(char => if char.is_space() { ' ' } else { char })
+}
+
 pub spec fn Phrase.wordings(self) -> [[Char]] {
   claim result.size > 0
 
   match self {
-    :plain(chars) => [chars.map(char => if char.is_space() { ' ' } else { char })]
+    :plain(chars) => [with_plain_spaces(chars)]
     :then(first, second) => combinations(first.wordings(), second.wordings())
     :optional(inner) => [[]] + inner.wordings()
     :choice(alternatives) => alternatives.wordings()

@@ -21,3 +21,10 @@ proof fn chain_has_one_reading(nodes: [Node], tokens: [Text], at: Int, reading: 
 spec fn with_word(tokens: [[u8]], word: [u8]) -> [[u8]] {
   if word.size == 0 { tokens } else { tokens + [word] }
 }
+
+proof fn any_whitespace_splits_alike(chars: [Char], unit: Unit) {
+  about with_plain_spaces(chars), tokens_of(chars, unit)
+  claim tokens_of(with_plain_spaces(chars), unit) == tokens_of(chars, unit)
+
+  if chars.size > 0 { any_whitespace_splits_alike(chars[..chars.size - 1], unit) }
+}
