@@ -88,7 +88,6 @@ proof fn alternatives_are_expanded(alternatives: Alternatives, from: Cursor) {
       phrase_is_expanded(first, inside)
       phrase_is_expanded(second, before.after_char('|'))
       around_a_bar(inside, first.written(), second.written())
-      one_more_alternative(from.state, before, first.wordings(), first.splits_word(), false, second)
     }
     :more(earlier, last) => {
       before = inside.after_all(earlier.written())
@@ -96,23 +95,6 @@ proof fn alternatives_are_expanded(alternatives: Alternatives, from: Cursor) {
       phrase_is_expanded(last, before.after_char('|'))
     }
   }
-}
-
-proof fn one_more_alternative(
-  from: Expansion,
-  before: Cursor,
-  wordings: [[Char]],
-  splits: Bool,
-  has_bar: Bool,
-  next: Phrase,
-) {
-  spec barred = before.after_char('|')
-  spec end = barred.after_all(next.written())
-
-  require before.is_in_choice(from, wordings, splits, has_bar)
-  require end.has_passed(barred.state, next.wordings(), next.splits_word())
-
-  claim end.is_in_choice(from, wordings + next.wordings(), splits or next.splits_word(), true)
 }
 
 proof fn plain_text_is_expanded(chars: [Char], from: Cursor) {
