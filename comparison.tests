@@ -61,6 +61,18 @@ test "saying the optional words isn't enough to win" {
   expect result.interval.high < 0.0 and result.verdict() == :too_few_items
 }
 
+test "making more errors doesn't earn a win that the optional words couldn't" {
+  references = List.filled(100, Reference.words("(well) a b"))
+  wordy = List.filled(94, words("well a x")) + List.filled(6, words("well y x"))
+  terse = List.filled(100, words("a x"))
+  expect compare(references, wordy, terse).verdict() == :too_few_items
+  expect compare(references, terse, wordy).verdict() == :too_few_items
+}
+
+test "a system that's ahead on a single item doesn't win" {
+  expect compared([(0, 3), (1, 0)], Resampling { confidence: 40 }).verdict() == :too_few_items
+}
+
 test "the items that are needed make a clean sweep unlikely enough" {
   for confidence in 1..=99 {
     outcomes = Int(2).pow(items_needed(confidence))
