@@ -66,6 +66,13 @@ spec fn paired_counts(first: Grade, second: Grade) -> [Pair] {
   })
 }
 
+// The number of items on which one system made fewer errors than the other.
+spec fn items_ahead(one: Grade, other: Grade) -> Int {
+  range_list(0, min(one.alignments.size, other.alignments.size)).count(at => {
+    errors_in(one.alignments[at].steps) < errors_in(other.alignments[at].steps)
+  })
+}
+
 // The first system's error rate minus the second's, on the collection itself.
 pub fn Comparison.difference(self) -> F64 { @first.error_rate() - @second.error_rate() }
 
@@ -80,6 +87,17 @@ pub fn Comparison.verdict(self) -> Verdict {
   claim if result is :first_wins { @first.error_rate() < @second.error_rate() }
   claim if result is :second_wins { @second.error_rate() < @first.error_rate() }
   claim if result is :first_wins | :second_wins { @differing_items >= 2 }
+  claim if result is :first_wins { items_ahead(@first, @second) >= 2 }
+  claim if result is :second_wins { items_ahead(@second, @first) >= 2 }
+
+  // Only the items on which the winner made fewer errors can show that its lead isn't luck.
+  claim if result is :first_wins {
+    rules_out_luck(items_ahead(@first, @second), @resampling.confidence)
+  }
+
+  claim if result is :second_wins {
+    rules_out_luck(items_ahead(@second, @first), @resampling.confidence)
+  }
 
   // A clear lead isn't passed over. Eight items are enough at any confidence.
   claim if @differing_items >= 8
