@@ -54,7 +54,7 @@ Tokens are compared exactly. If case, punctuation or Unicode forms shouldn't cou
 - **The error rate** is substitutions, omissions and extras, over the length of the chosen readings. If that length is 0, it's taken as 1.
 - **A fragment** is a run of `size` tokens (an n-gram). An `Overlap` has the counts, `precision()`, `recall()` and `f_score()`.
 - **The interval** is a paired percentile bootstrap, over whole items, of the first rate minus the second. It takes the items to be independent. `compare` has a fourth argument, whose default is `scoring.Resampling { confidence: 95, draws: 10_000, seed: 0 }`.
-- **A winner** has the lower rate and an interval that excludes 0. The systems' numbers of errors also have to differ on enough items to rule out luck, which is six at 95%.
+- **A winner** has the lower rate and an interval that excludes 0. It also has to make fewer errors than the other on enough items, which is six at 95%. `first_ahead` and `second_ahead` count those items.
 
 Aligning an item takes time, and a byte of memory, for each pair of a reference token and an output token. One item of 10,000 words takes about a second and 150 MB, so split a book into pages. Comparing two systems on 20,000 sentences takes about five seconds.
 
@@ -69,7 +69,7 @@ For every call that returns:
 - **Grades.** A grade aligns each output with its own reference, and fails only if their numbers differ. Its counts are the sums of the items' counts, and its rate is worked out from those sums.
 - **Fragments.** In one item, a fragment is shared as often as it occurs on the side that has fewer. A collection's three fragment counts are exactly the sums of its items'.
 - **The interval.** `compare` makes as many draws as you ask for, from your seed. Each picks as many items as there are, the same ones for both systems, and takes the difference of the rates of their summed counts. The interval leaves out no more of those differences, at either end, than your confidence allows, and is the narrowest that does so.
-- **The winner.** A system wins exactly when the whole interval is on its side of a tie, its error rate is the lower one, and the numbers of errors differ on enough items. That's n items, where 2 / 2^n is within the risk that your confidence allows.
+- **The winner.** A system wins exactly when the whole interval is on its side of a tie, its error rate is the lower one, and it made fewer errors than the other on enough items. That's n items, where 2 / 2^n is within the risk that your confidence allows.
 
 ### Where the proofs stop
 

@@ -14,9 +14,14 @@ pub type Comparison {
   pub readonly resampling: Resampling,
   pub readonly interval: Interval,
 
-  // The number of items on which one system made more errors than the other.
+  // The numbers of items on which each system made fewer errors than the other, and their sum.
+  pub readonly first_ahead: Size,
+  pub readonly second_ahead: Size,
   pub readonly differing_items: Size,
 }
+  claim @first_ahead == items_ahead(@first, @second)
+  claim @second_ahead == items_ahead(@second, @first)
+  claim @differing_items == @first_ahead + @second_ahead
 
 // Grades two systems' outputs, and resamples the items to see how far their rates could differ.
 // It takes the references and not two grades, so that the items are sure to be the same ones.
@@ -55,6 +60,8 @@ pub fn compare(
     second,
     resampling,
     interval: resampled_interval(items, resampling),
+    first_ahead: items.count(item => item.first.errors() < item.second.errors()),
+    second_ahead: items.count(item => item.second.errors() < item.first.errors()),
     differing_items: items.count(item => item.first.errors() != item.second.errors()),
   }
 }
@@ -77,7 +84,7 @@ spec fn items_ahead(one: Grade, other: Grade) -> Int {
 pub fn Comparison.difference(self) -> F64 { @first.error_rate() - @second.error_rate() }
 
 // A system wins if it has the lower error rate, the whole interval is on its side of a tie, and
-// enough items tell the two apart.
+// it made fewer errors on enough items.
 pub fn Comparison.verdict(self) -> Verdict {
   claim if result is :first_wins { @interval.high < 0.0 }
   claim if result is :second_wins { @interval.low > 0.0 }
@@ -86,7 +93,6 @@ pub fn Comparison.verdict(self) -> Verdict {
   // The worse system never wins, and nor does one that's ahead on a single item.
   claim if result is :first_wins { @first.error_rate() < @second.error_rate() }
   claim if result is :second_wins { @second.error_rate() < @first.error_rate() }
-  claim if result is :first_wins | :second_wins { @differing_items >= 2 }
   claim if result is :first_wins { items_ahead(@first, @second) >= 2 }
   claim if result is :second_wins { items_ahead(@second, @first) >= 2 }
 
@@ -100,13 +106,13 @@ pub fn Comparison.verdict(self) -> Verdict {
   }
 
   // A clear lead isn't passed over. Eight items are enough at any confidence.
-  claim if @differing_items >= 8
+  claim if @first_ahead >= 8
       and @interval.high < 0.0
       and @first.error_rate() < @second.error_rate() {
     result is :first_wins
   }
 
-  claim if @differing_items >= 8
+  claim if @second_ahead >= 8
       and @interval.low > 0.0
       and @second.error_rate() < @first.error_rate() {
     result is :second_wins
@@ -115,7 +121,8 @@ pub fn Comparison.verdict(self) -> Verdict {
   // Between two items and eight, the caller's confidence decides.
   spec has_lead = (@interval.high < 0.0 and @first.error_rate() < @second.error_rate())
     or (@interval.low > 0.0 and @second.error_rate() < @first.error_rate())
-  spec has_enough = rules_out_luck(@differing_items, @resampling.confidence)
+  spec ahead = if @first.error_rate() < @second.error_rate() { @first_ahead } else { @second_ahead }
+  spec has_enough = rules_out_luck(ahead, @resampling.confidence)
 
   claim (result is :first_wins | :second_wins) == (has_lead and has_enough)
   claim (result is :too_close) == not has_lead
@@ -123,18 +130,19 @@ pub fn Comparison.verdict(self) -> Verdict {
   first_leads = @interval.high < 0.0 and @first.error_rate() < @second.error_rate()
   second_leads = @interval.low > 0.0 and @second.error_rate() < @first.error_rate()
   if not first_leads and not second_leads { return :too_close }
-  if @differing_items < items_needed(@resampling.confidence) { return :too_few_items }
+  lead = if first_leads { @first_ahead } else { @second_ahead }
+  if lead < items_needed(@resampling.confidence) { return :too_few_items }
   if first_leads { :first_wins } else { :second_wins }
 }
 
 // Resampling can't show variation that the collection lacks, so with one item every lead looks
 // certain. Between equally good systems, n differing items all favor the same one with a chance of
 // 2 / 2^n, which has to be within the risk that the confidence allows.
-pub spec fn rules_out_luck(differing_items: Int, confidence: Int) -> Bool {
-  differing_items >= 0 and 2 * 100 <= (1 << differing_items) * (100 - confidence)
+pub spec fn rules_out_luck(items: Int, confidence: Int) -> Bool {
+  items >= 0 and 2 * 100 <= (1 << items) * (100 - confidence)
 }
 
-// The least number of differing items that rules out luck.
+// The least number of items that a winner has to be ahead on, to rule out luck.
 table items_needed(confidence: Percent) -> Int {
   1..=50  => 2
   51..=75 => 3

@@ -120,12 +120,13 @@ test "a comparison is the model's, at any settings" (
   expect result.interval == Interval { low, high }
   expect result.difference() == model.rate_of_all(first) - model.rate_of_all(second)
 
-  var differing = 0
-  for at, tally in first {
-    if model.errors_in_all([tally]) != model.errors_in_all([second[at]]) { differing += 1 }
-  }
+  gaps = List.filled_by(first.size, at => {
+    model.errors_in_all([first[at]]) - model.errors_in_all([second[at]])
+  })
 
-  expect result.differing_items == differing
+  expect result.first_ahead == gaps.count(gap => gap < 0)
+  expect result.second_ahead == gaps.count(gap => gap > 0)
+  expect result.differing_items == gaps.count(gap => gap != 0)
 }
 
 test "swapping the systems mirrors the result" (errors: List<(Errors, Errors)>, seed: Int) {

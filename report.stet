@@ -30,9 +30,16 @@ fn Comparison.conclusion(self, first_name: Str, second_name: Str) -> Text {
     :first_wins => "{first_name} reliably beats {second_name}."
     :second_wins => "{second_name} reliably beats {first_name}."
     :too_close => "No winner: resampling shows no reliable difference."
-    :too_few_items =>
-      "No winner: the numbers of errors differ on {@differing_items.with_noun("item", "items")}, "
+    :too_few_items => {
+      (leader, ahead) = if @difference() < 0.0 {
+        (first_name, @first_ahead)
+      } else {
+        (second_name, @second_ahead)
+      }
+
+      "No winner: {leader} made fewer errors on {ahead.with_noun("item", "items")}, "
         + "and at least {items_needed(@resampling.confidence)} are needed."
+    }
   }
 
   """

@@ -60,7 +60,8 @@ test "a comparison's report opens with the verdict" {
   expect report_on(6, "a b", "a x").starts_with("old reliably beats new.\n")
   expect report_on(6, "a x", "x b").starts_with("No winner: resampling shows no reliable")
   expect report_on(1, "a b", "a x")
-    .starts_with("No winner: the numbers of errors differ on 1 item, and at least 6 are needed.\n")
+    .starts_with("No winner: old made fewer errors on 1 item, and at least 6 are needed.\n")
+  expect report_on(2, "a x", "a b").starts_with("No winner: new made fewer errors on 2 items,")
 }
 
 test "a comparison's report keeps each system's figures under its name" {
@@ -100,7 +101,7 @@ test "a comparison's report has both ends of the interval, and the caller's sett
   expect (result.interval.low * 56.0).round() == -19.0
   expect (result.interval.high * 56.0).round() == -8.0
   expect result.report("new", "old", listed: 2) == """
-    No winner: the numbers of errors differ on 7 items, and at least 8 are needed.
+    No winner: new made fewer errors on 7 items, and at least 8 are needed.
     Error rate of new minus old: -23.21 points
     99% interval: -33.93 to -14.29
     Resampled 300 times, with seed -5
