@@ -42,6 +42,11 @@ test "if two alternatives are equally good, the first is chosen" {
   expect aligned("[grey | gray]", "green").steps == [:substituted("grey", "green")]
 }
 
+test "the first alternative is chosen however they're nested or spaced" {
+  reference = each("[okay | [ok | o.k.]] then", "[okay| ok | o.k.] then")
+  expect aligned(reference, "oak then").steps == [:substituted("okay", "oak"), :matched("then")]
+}
+
 test "either side can be empty" {
   expect aligned("(uh)", "").counts().error_rate() == 0.0
   expect aligned("a b", "").counts() == Counts { omissions: 2 }
