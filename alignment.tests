@@ -103,3 +103,41 @@ test "by characters, an alignment is as good as the model's best" (draft: Draft,
   Counts { matches, substitutions, omissions, extras } = alignment.counts()
   expect Tally { matches, substitutions, omissions, extras } == best_tally(readings, output)
 }
+
+// A choice among single words, with any nesting, and with or without spaces beside each word.
+type Choice = word(Word, Padding) | either(Choice, Choice) | either_unbracketed(Choice, Choice)
+type Padding = tight | before | after | both
+
+fn Choice.written(self) -> Text {
+  match self {
+    :word(word, padding) => " ".repeat(Int(padding is :before | :both))
+      + word.name
+      + " ".repeat(Int(padding is :after | :both))
+    :either(left, right) => "[{left.written()}|{right.written()}]"
+    :either_unbracketed(left, right) => "{left.written()}|{right.written()}"
+  }
+}
+
+fn Choice.first_word(self) -> Text {
+  match self {
+    :word(word, _) => word.name
+    :either(left, _) | :either_unbracketed(left, _) => left.first_word()
+  }
+}
+
+test "where no alternative is matched, the first is the one that was missed" (
+  places: List<(Choice, Choice)>,
+  said: List<Word>,
+  unit: Unit,
+) {
+  text = places.map(((left, right)) => Choice.either(left, right).written()).join(" ")
+  output = spell(said).join(" ").replace("c", "x")
+  tokens = if unit is :word { words(output) } else { characters(output) }
+
+  // Each word is one letter, so by either unit there's a step for each place.
+  steps = parse(text, unit).align(tokens).steps.filter(step => (step.expected() else " ") != " ")
+  expect steps.size == places.size
+  for at, step in steps {
+    if step is not :matched(_) { expect step.expected() == places[at].0.first_word() }
+  }
+}
