@@ -18,7 +18,7 @@
 - `[noise]` is refused, since with no bar it could mean a required word, an optional one or a label. So is a bar that isn't directly inside square brackets, and a backslash before anything but a mark.
 - By words, two pieces of text can't meet at a bracket with no space between them, so `colo(u)r` and `[a | b],` are refused.
 - By characters, a bracket may split a word, and spaces inside brackets count, so write `gr[e|a]y` without any. A character is a Unicode code point.
-- Where alignments tie on errors, length and matches, the counts are the same. Which one is shown is fixed for given inputs, and can affect the confusions and the overlap. Of two equally good words, as in `[grey | gray]`, it's the first.
+- Where alignments tie on errors, length and matches, the counts are the same. Which one is shown is fixed for given inputs, and can affect the confusions and the overlap. If none of a choice's single words is matched, as in `[grey | gray]`, the first is the one that was missed, whatever the nesting and spacing.
 - Fragments are compared with the chosen reading, and never cross from one item to the next.
 - Precision or recall with no fragments to divide by is none, and `n/a` in a report.
 - Mistakes that are equally common are listed in the order of their tokens' bytes.

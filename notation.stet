@@ -309,8 +309,7 @@ fn Builder.join_all(edit self, ends: Ends) -> Size {
   @join(ends.empty, started) else panic("every text has a reading")
 }
 
-// Returns a node with the readings of both, or none if neither has any. The earlier node goes on
-// the left, which wins a tie, so that the space in "[grey | gray]" doesn't give it to the second.
+// Returns a node with the readings of both, or none if neither has any.
 fn Builder.join(edit self, a: Size?, b: Size?) -> Size? {
   claim extends(old @nodes, @nodes)
   claim if is_node(old @nodes, a) and is_node(old @nodes, b) {
@@ -319,7 +318,7 @@ fn Builder.join(edit self, a: Size?, b: Size?) -> Size? {
 
   left = a else return b
   right = b else return a
-  if left == right { left } else { @add(:either(min(left, right), max(left, right))) }
+  if left == right { left } else { @add(:either(left, right)) }
 }
 
 fn Builder.add(edit self, take node: Node) -> Size {

@@ -30,6 +30,17 @@ type Move = pair | omit | extra | left | right
 
 type Row { scores: List<Int>, moves: List<Move> }
 
+// For each cell of a row, the node of the last token in its best reading, or the start if it has
+// none. Tokens' nodes are in the order that they were written.
+type Endings = same(Int) | by_column(List<Int>)
+
+fn Endings.at(self, column: Int) -> Int {
+  match self {
+    :same(node) => node
+    :by_column(nodes) => nodes[column]
+  }
+}
+
 fn best_steps(reference: Reference, output: [Text]) -> List<Step> {
   claim reference.is_alignment(output, result)
   claim every step in result { is_labeled_right(step) }
@@ -60,7 +71,7 @@ fn best_steps(reference: Reference, output: [Text]) -> List<Step> {
   steps
 }
 
-// Fills the table. A row's scores are dropped after their last use, so just its moves are kept.
+// Fills the table. Just a row's moves are kept after its last use.
 fn best_moves(nodes: [Node], output: [Text], gains: Gains) -> List<List<Move>> {
   proved require is_graph(nodes)
   claim result.size == nodes.size
@@ -68,7 +79,7 @@ fn best_moves(nodes: [Node], output: [Text], gains: Gains) -> List<List<Move>> {
 
   ids = TokenIds(output)
   last_use = last_uses(nodes)
-  var scores = List<List<Int>>(), moves = List<List<Move>>()
+  var scores = List<List<Int>>(), endings = List<Endings>(), moves = List<List<Move>>()
   for at, node in nodes {
     invariant scores.size == at and moves.size == at
     invariant every i, row in scores {
@@ -78,7 +89,7 @@ fn best_moves(nodes: [Node], output: [Text], gains: Gains) -> List<List<Move>> {
     row = match node {
       :start => start_row(output.size)
       :token(from, token) => token_row(scores[from], ids.find(token), ids.of_output, gains)
-      :either(left, right) => either_row(scores[left], scores[right])
+      :either(left, right) => either_row(scores[left], scores[right], endings[left], endings[right])
     }
 
     prove are_best_scores(nodes, output, gains, at, row.scores)
@@ -99,8 +110,12 @@ fn best_moves(nodes: [Node], output: [Text], gains: Gains) -> List<List<Move>> {
       }
     }
 
+    endings.push(row_endings(node, at, row.moves, endings))
     for input in node.inputs() {
-      if last_use[input] == at { scores[input] = [] }
+      if last_use[input] == at {
+        scores[input] = []
+        endings[input] = :by_column([])
+      }
     }
 
     scores.push(row.scores)
@@ -152,15 +167,30 @@ fn token_row(above: [Int], id: Int, output_ids: [Int], gains: Gains) -> Row {
   Row { scores, moves }
 }
 
-fn either_row(left: [Int], right: [Int]) -> Row {
+// A tie goes to the reading whose last token was written first. That can be on either side, since
+// the graph groups alternatives by their spacing as well as their order.
+fn either_row(left: [Int], right: [Int], left_endings: Endings, right_endings: Endings) -> Row {
   require not left.is_empty() and right.size == left.size
 
   Row {
     scores: List.filled_by(left.size, column => max(left[column], right[column])),
     moves: List.filled_by(left.size, column => {
-      if left[column] >= right[column] { Move.left } else { Move.right }
+      is_left = if left[column] == right[column] {
+        left_endings.at(column) <= right_endings.at(column)
+      } else {
+        left[column] > right[column]
+      }
+
+      if is_left { Move.left } else { Move.right }
     }),
   }
+}
+
+fn row_endings(node: Node, at: Int, moves: [Move], earlier: [Endings]) -> Endings {
+  :either(left, right) = node else return :same(at)
+  :by_column(List.filled_by(moves.size, column => {
+    earlier[if moves[column] is :left { left } else { right }].at(column)
+  }))
 }
 
 // Follows the moves from the table's last cell to its first.
