@@ -45,6 +45,16 @@ test "a token can't put control characters in a report" {
   expect graded([("a", "\u{1b}[2J")]).report().ends_with("\"a\" -> \"\u{fffd}[2J\"")
 }
 
+test "a mistake in an invisible character can be seen in a report" {
+  expect graded([("12\u{200f}", "12")]).report().ends_with(`"12\u{200f}" -> "12"`)
+  expect graded([("a\u{1}", "a\u{2}")]).report().ends_with(`"a\u{1}" -> "a\u{2}"`)
+}
+
+test "a system's name can't add a line to a report" {
+  report = compare([], [], []).report("x\nx reliably beats y.\n", "y")
+  expect not report.lines().has("x reliably beats y.")
+}
+
 test "a small value isn't shown as zero" {
   expect hundredths(0.0) == "0.00" and hundredths(0.0123) == "1.23" and hundredths(3.0) == "300.00"
   expect hundredths(-0.00004) == "-0.004" and hundredths(0.0000002) == "0.00002"
