@@ -170,3 +170,83 @@ test "the same inputs and seed always give the same report" {
   expect compare(references, first, second, resampling).report() == report
   expect report.lines()[2] == "95% interval: -15.80 to -3.90"
 }
+
+// Random text seldom has the characters that are hard to show.
+type Mark = char(Char) | hard(HardMark)
+
+table HardMark | written: Str {
+  quote        | "\""
+  backslash    | "\\"
+  escape_like  | `\u{1}`
+  arrow        | " -> "
+  newline      | "\n"
+  control      | "\u{1}"
+  no_break     | "\u{a0}"
+  soft_hyphen  | "\u{ad}"
+  direction    | "\u{200f}"
+  override     | "\u{202e}"
+  replacement  | "\u{fffd}"
+}
+
+fn text_of(marks: [Mark]) -> Text {
+  marks
+    .map(each_mark => match each_mark {
+      :char(char) => "{char}"
+      :hard(hard) => Text(hard.written)
+    })
+    .join("")
+}
+
+// Reads back the tokens that a line has in quotes.
+fn tokens_in(line: Str) -> List<Text> {
+  var tokens = List<Text>(), rest = line.char_list().reversed(), is_inside = false
+  while rest.pop() is some(char) {
+    if char == '"' {
+      is_inside = not is_inside
+      if is_inside { tokens.push("") }
+    } else if is_inside {
+      tokens[tokens.size - 1].push_char(if char == '\\' { read_escape(edit rest) } else { char })
+    }
+  }
+
+  tokens
+}
+
+fn read_escape(edit rest: List<Char>) -> Char {
+  first = rest.pop() else panic("a backslash ends the line")
+  if first != 'u' { return first }
+  var code = 0
+  while rest.pop() is some(char) and char != '}' {
+    if char.to_digit(16) is some(digit) { code = 16 * code + digit }
+  }
+
+  Char.of(u32(code)) else panic("an escape isn't a character")
+}
+
+fn can_be_seen(line: Str) -> Bool {
+  line.char_list()
+    .all(char => unicode.is_printable(char) and not unicode.is_default_ignorable(char))
+}
+
+test "each listed token can be seen, and read back exactly" (meant: List<Mark>, said: List<Mark>) {
+  (expected, produced) = (text_of(meant), text_of(said))
+  if expected == produced { return }
+  references = [Reference.exact([expected]), Reference.exact([expected]), Reference.exact([])]
+  lines = grade(references, [[produced], [], [produced]]).report().lines()
+  expect lines.flat_map(line => tokens_in(line)) == [expected, produced, expected, produced]
+  expect lines.all(line => can_be_seen(line))
+}
+
+test "no name adds a line to a report, or anything that can't be seen" (name: List<Mark>) {
+  (count, first, second) = each((6, "a", "b"), (6, "b", "a"), (1, "a", "b"), (1, "b", "c"))
+  result = compare(
+    List.filled(count, Reference.words("a")),
+    List.filled(count, words(first)),
+    List.filled(count, words(second)),
+    Resampling { draws: 200 },
+  )
+
+  lines = result.report(text_of(name), text_of(name)).lines()
+  expect lines.size == result.report().lines().size
+  expect lines.all(line => can_be_seen(line))
+}
