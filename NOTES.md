@@ -25,3 +25,4 @@
 - An empty collection is graded with no errors, and has no winner.
 - Confidence is a whole percentage from 1 to 99, and there are at least 200 draws. The items that a winner has to be ahead on go from 2 at 50% or less, to 8 at 99%.
 - Reports show fragments of 1 to 4 tokens, and by default ten mistakes of each kind. Percentages have two places, or more if they would otherwise look like 0.
+- In a report, a character that can't be seen is written as its code, such as `\u{200f}`, in tokens and in the systems' names. A quote or a backslash in a token gets a backslash before it.

@@ -17,11 +17,12 @@ pub fn Comparison.report(
   second_name: Str = "B",
   listed: Size = 10,
 ) -> Text {
-  columns = [[Text(first_name)] + @first.column(), [Text(second_name)] + @second.column()]
+  (first, second) = (visible(first_name), visible(second_name))
+  columns = [[first] + @first.column(), [second] + @second.column()]
   paragraphs(
-    [@conclusion(first_name, second_name), figures([Text("")] + labels(), columns)]
-      + @first.mistakes(listed, " by {first_name}")
-      + @second.mistakes(listed, " by {second_name}")
+    [@conclusion(first, second), figures([Text("")] + labels(), columns)]
+      + @first.mistakes(listed, " by {first}")
+      + @second.mistakes(listed, " by {second}")
   )
 }
 
@@ -102,12 +103,32 @@ fn Grade.mistakes(self, listed: Size, by_whom: Str) -> List<Text> {
     )
 }
 
-// Tokens are quoted, since one may be a space. The empty cell indents the row.
+// The empty cell indents the row.
 fn confusion_row(entry: Confusion) -> List<Text> {
-  ["", "{entry.count}", "\"{entry.expected}\" -> \"{entry.produced}\""]
+  ["", "{entry.count}", "{quoted(entry.expected)} -> {quoted(entry.produced)}"]
 }
 
-fn token_count_row(entry: TokenCount) -> List<Text> { ["", "{entry.count}", "\"{entry.token}\""] }
+fn token_count_row(entry: TokenCount) -> List<Text> { ["", "{entry.count}", quoted(entry.token)] }
+
+// Tokens are quoted, since one may be a space. No two are written in the same way.
+fn quoted(token: Str) -> Text {
+  escaped_token = token.replace(`\`, `\\`).replace(`"`, `\"`)
+  "\"{visible(escaped_token)}\""
+}
+
+// Writes each character that can't be seen, or that could disturb a terminal, as its code.
+fn visible(text: Str) -> Text {
+  var shown = ""
+  for char in text.chars {
+    if unicode.is_printable(char) and not unicode.is_default_ignorable(char) {
+      shown.push_char(char)
+    } else {
+      shown.add("\\u\{{Int(char).hex(1)}}")
+    }
+  }
+
+  shown
+}
 
 fn paragraphs(texts: [Text]) -> Text { texts.map(text => text.trim_end()).join("\n\n") }
 

@@ -42,7 +42,7 @@ test "a rate that doesn't exist is n/a, and empty lists are left out" {
 }
 
 test "a token can't put control characters in a report" {
-  expect graded([("a", "\u{1b}[2J")]).report().ends_with("\"a\" -> \"\u{fffd}[2J\"")
+  expect graded([("a", "\u{1b}[2J")]).report().ends_with(`"a" -> "\u{1b}[2J"`)
 }
 
 test "a mistake in an invisible character can be seen in a report" {
