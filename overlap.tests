@@ -1,3 +1,4 @@
+import tasks
 import ./tests/helpers { graded }
 import ./tests/model { Phrase, Word, expand, runs, shared_fragments, spell, write }
 
@@ -28,6 +29,13 @@ test "with no fragments there are no rates" {
   overlap = graded([("a b", "a b")]).overlap(each(3, Int.max_value()))
   expect overlap == Overlap {}
   expect overlap.precision() is none and overlap.recall() is none and overlap.f_score() is none
+}
+
+test "long fragments don't take memory for each of their tokens" {
+  tokens = List.filled_by(1000, n => Text("w{n}"))
+  alignment = Reference.exact(tokens).align(tokens)
+  overlap = tasks.isolated(tasks.Limits { memory: 4 << 20 }, () => alignment.overlap(500))
+  expect overlap == Overlap { shared: 501, in_readings: 501, in_outputs: 501 }
 }
 
 type ShortSize = Int where 1 <= it <= 4
