@@ -38,6 +38,18 @@ test "long fragments don't take memory for each of their tokens" {
   expect overlap == Overlap { shared: 501, in_readings: 501, in_outputs: 501 }
 }
 
+type AnySize = Int where 1 <= it <= 600
+
+test "at any size, an overlap's memory goes by the number of tokens" (
+  size: AnySize,
+  period: AnySize,
+) {
+  tokens = List.filled_by(600, n => Text("w{n % period}"))
+  result = grade([Reference.exact(tokens)], [tokens])
+  overlap = tasks.isolated(tasks.Limits { memory: 1000 * tokens.size }, () => result.overlap(size))
+  expect overlap.shared == tokens.size - size + 1
+}
+
 type ShortSize = Int where 1 <= it <= 4
 
 test "a permitted reading shares all of its fragments" (phrase: Phrase, size: ShortSize) {
