@@ -30,8 +30,9 @@ pub fn Alignment.overlap(self, size: FragmentSize) -> Overlap {
   claim result.shared == shared_between(fragments(@reading(), size), fragments(@output(), size))
   claim result.shared == @shared_fragments(size)
 
-  expected = fragments(@reading(), size)
-  produced = fragments(@output(), size)
+  (reading, output) = (@reading(), @output())
+  expected = fragments(reading, size)
+  produced = fragments(output, size)
   Overlap {
     shared: count_shared(expected, produced),
     in_readings: expected.size,
@@ -55,7 +56,8 @@ pub fn Grade.overlap(self, size: FragmentSize) -> Overlap {
   }
 }
 
-type Fragment = List<Text>
+// A fragment borrows its tokens, so that a long one takes no more memory than a short one.
+type Fragment = [Text]
 
 fn fragments(tokens: [Text], size: FragmentSize) -> List<Fragment> {
   claim result.size == max(tokens.size - size + 1, 0)
@@ -63,7 +65,7 @@ fn fragments(tokens: [Text], size: FragmentSize) -> List<Fragment> {
   claim result == runs_of(tokens, size)
 
   if size > tokens.size { return [] }
-  List.filled_by(tokens.size - size + 1, at => copy tokens[at..at + size])
+  List.filled_by(tokens.size - size + 1, at => tokens[at..at + size])
 }
 
 // Pairs off each fragment of the output with an equal one of the reading that's still unused.
