@@ -4,6 +4,11 @@
 - **Which reading is "most favorable"?** We take the one with the fewest errors, as is usual. That isn't always the lowest rate: for `[a | b c d e f]`, the output `b c` has 2 errors against `a` (200%) and 3 against the other reading (60%), and is graded against `a`.
 - **What is the rate when the readings are empty?** Silence is a normal test item, so we don't refuse it. The errors are divided by 1, so a silent output scores 0 and three extras score 300%. That only applies where the *summed* length is 0, in a collection or in one resample of it.
 - **Is an interval that excludes a tie always enough for a winner?** The spec says "only when". With one item, every resample is the same, so any lead would win. We also ask for the winner to make fewer errors on enough items (six at 95% confidence), and to lead on the collection itself.
+- **Should the interval be wider for a small collection?** It's the plain percentile bootstrap. At 95%, between equally good systems, it named a winner in about 8% of trials with 8 to 15 items, 6% with 30 to 50, and 5% with 100. The alternative is to ask for a permutation test as well.
+- **Should saying the optional words lower a system's rate?** It does, since it lengthens the reading. So a system that's ahead on enough items can win with more errors in all. The alternative is to ask the winner for fewer errors in all too.
+- **Should spaces beside a bracket or a bar count by characters?** They do, so against `it is [grey | gray].` the output `it is grey.` has an error, and `it is gray.` has none. The alternative is to trim each alternative, which would change the meaning of `a[ |-]b`.
+- **Should punctuation be allowed to touch a bracket by words?** `[grey | gray].` is refused, and has to be written `[grey. | gray.]`. The alternative is to join the pieces into one word.
+- **Should overlap break a tie between readings?** It doesn't, so the order of alternatives can change it. `a b c d e` shares two pairs with `[a b c x y | a x c y e]`, and none if those are swapped.
 
 ## Rules that must always hold
 1. An output that matches any permitted reading has no errors.

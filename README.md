@@ -40,6 +40,8 @@ demo/main.stet is a longer example, which has a winner.
 | Characters, with one space between words | `Reference.characters(text)` | `scoring.characters(text)` |
 | Your own, with no notation | `Reference.exact(tokens)` | Any list of texts |
 
+By characters, a space inside brackets counts like any other, so write `gr[e|a]y` and `[grey|gray].` with none. By words, nothing may touch a bracket's words from outside, so write `[grey. | gray.]`.
+
 Tokens are compared exactly. If case, punctuation or Unicode forms shouldn't count, normalize both sides first. Text that isn't valid notation fails with a `NotationError`, which says where and why.
 
 ## Results
@@ -56,7 +58,7 @@ Tokens are compared exactly. If case, punctuation or Unicode forms shouldn't cou
 - **The interval** is a paired percentile bootstrap, over whole items, of the first rate minus the second. It takes the items to be independent. `compare` has a fourth argument, whose default is `scoring.Resampling { confidence: 95, draws: 10_000, seed: 0 }`.
 - **A winner** has the lower rate and an interval that excludes 0. It also has to make fewer errors than the other on enough items, which is six at 95%. `first_ahead` and `second_ahead` count those items.
 
-Aligning an item takes time, and a byte of memory, for each pair of a reference token and an output token. One item of 10,000 words takes about a second and 150 MB, so split a book into pages. Comparing two systems on 20,000 sentences takes about five seconds.
+Aligning an item takes time, and a byte of memory, for each pair of a reference token and an output token. One item of 10,000 words takes about a second and 150 MB, so split a book into pages. Brackets that are nested thousands deep take several times that memory. Comparing two systems on 20,000 sentences takes about five seconds.
 
 ## What's proved
 
@@ -74,13 +76,14 @@ For every call that returns:
 ### Where the proofs stop
 
 - They don't say that a call returns. Indexes, overflow and the links in a reference's graph are checked at run time wherever they aren't proved.
-- They take Stet's word for what whitespace is, and for its generator's picks being fair. They show that the interval is the bootstrap's, and not that it holds the true difference 95% of the time. One test counts the false winners between equally good systems.
+- They take Stet's word for what whitespace is, and for its generator's picks being fair. They show that the interval is the bootstrap's, and not that it holds the true difference 95% of the time. One test counts the false winners between equally good systems, on 50 items. With 8 to 15 items, expect nearer 8% than 5%.
 - Rates are compared as floats, after rounding.
 
 ### What's only tested
 
 - That invalid notation and split words are refused, and with which fault and place. Accepting and refusing are compared with a separate reader, on generated text and on every text of up to five marks, letters and spaces.
 - The lists of mistakes and their order, against a plain count.
-- Which of two equally good alignments is shown.
+- Which of two equally good alignments is shown, and that a missed choice of words is blamed on the first.
+- That long fragments take no more memory than short ones.
 - Precision, recall, the F-score and `difference()`.
-- The reports' text, and that the same inputs and seed give the same report.
+- The reports' text, that each listed token can be read back exactly, and that the same inputs and seed give the same report.
