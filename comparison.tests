@@ -69,6 +69,42 @@ test "making more errors doesn't earn a win that the optional words couldn't" {
   expect compare(references, terse, wordy).verdict() == :too_few_items
 }
 
+// The first system says the optional words, and has 0, 1 or 2 errors on an item. The second leaves
+// them out, and has one error on each.
+fn wordy_against_terse(with_none: Size, with_one: Size, with_two: Size) -> Comparison {
+  wordy = List.filled(with_one, words("um you know a b c x"))
+    + List.filled(with_none, words("um you know a b c d"))
+    + List.filled(with_two, words("um you know a b x x"))
+  references = List.filled(wordy.size, Reference.words("(um) (you know) a b c d"))
+  compare(references, wordy, List.filled(wordy.size, words("a b c x")))
+}
+
+test "a lower rate doesn't win with more errors, as many, or a lucky few less" {
+  (with_none, with_two, errors) = each((6, 14, 108), (10, 10, 100), (11, 9, 98))
+  result = wordy_against_terse(with_none, 80, with_two)
+  expect result.first.counts.errors() == errors and result.second.counts.errors() == 100
+  expect result.first.error_rate() == F64(errors) / 700.0 and result.second.error_rate() == 0.25
+  expect result.interval.high < 0.0 and result.verdict() == :too_close
+}
+
+test "a lower rate doesn't win with reliably more errors" {
+  result = wordy_against_terse(6, 64, 30)
+  expect result.interval.high < 0.0 and result.verdict() == :too_close
+}
+
+test "a lead of seven items to one is luck 7.03% of the time" {
+  errors = items(7, 0, 1) + items(1, 1, 0)
+  expect compared(errors, Resampling { confidence: each(95, 93) }).verdict() == :too_close
+  expect compared(errors, Resampling { confidence: 92 }).verdict() == :first_wins
+}
+
+test "a clean sweep wins with any seed, even where its chance equals the risk" (seed: Int) {
+  expect compared(items(6, 0, 1), Resampling { ..quick, seed }).verdict() == :first_wins
+  expect compared(items(5, 0, 1), Resampling { ..quick, seed }).verdict() == :too_few_items
+  expect compared(items(2, 0, 1), Resampling { ..quick, confidence: 50, seed }).verdict()
+    == :first_wins
+}
+
 test "a system that's ahead on a single item doesn't win" {
   expect compared([(0, 3), (1, 0)], Resampling { confidence: 40 }).verdict() == :too_few_items
 }

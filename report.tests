@@ -74,6 +74,33 @@ test "a comparison's report opens with the verdict" {
   expect report_on(2, "a x", "a b").starts_with("No winner: new made fewer errors on 2 items,")
 }
 
+test "where the errors don't confirm a lower rate, the report gives that system's total first" {
+  references = List.filled(100, Reference.words("(um) (you know) a b c d"))
+  terse = List.filled(100, words("a b c x"))
+  wordy = List.filled(80, words("um you know a b c x"))
+    + List.filled(6, words("um you know a b c d"))
+    + List.filled(14, words("um you know a b x x"))
+  line = "No winner: A made 108 errors and B made 100, which doesn't confirm A's lower rate."
+  expect compare(references, wordy, terse).report().lines()[0] == line
+  expect compare(references, terse, wordy).report("B", "A").lines()[0] == line
+}
+
+test "a total of one is one error" {
+  references = List.filled(8, Reference.words("a b"))
+  first = List.filled(7, words("a b")) + [words("a x")]
+  second = List.filled(7, words("a x")) + [words("a b")]
+  expect compare(references, first, second).report().lines()[0]
+    == "No winner: A made 1 error and B made 7, which doesn't confirm A's lower rate."
+}
+
+test "large totals are written like the report's other figures" {
+  references = List.filled(1006, Reference.words("(well) a b"))
+  wordy = List.filled(1000, words("well a x")) + List.filled(6, words("well a b"))
+  terse = List.filled(5, words("a b")) + List.filled(1001, words("a x"))
+  expect compare(references, wordy, terse, Resampling { draws: 200 }).report().lines()[0]
+    == "No winner: A made 1000 errors and B made 1001, which doesn't confirm A's lower rate."
+}
+
 test "a comparison's report keeps each system's figures under its name" {
   report = report_on(6, "x y", "a")
   expect report.starts_with("""
