@@ -105,6 +105,16 @@ pub fn Comparison.verdict(self) -> Verdict {
     rules_out_luck(items_ahead(@second, @first), @resampling.confidence)
   }
 
+  // A system that made as many errors in all as the other, or more, never wins.
+  claim if result is :first_wins { errors_of(@first.counts) < errors_of(@second.counts) }
+  claim if result is :second_wins { errors_of(@second.counts) < errors_of(@first.counts) }
+
+  // Nor does one whose gap in errors could well be luck. With more items, that's only estimated.
+  spec is_beyond_luck =
+    are_beyond_luck(gaps_of(paired_counts(@first, @second)), @resampling.confidence)
+
+  claim if result is :first_wins | :second_wins and @differing_items <= 16 { is_beyond_luck }
+
   // A clear lead isn't passed over. Eight items are enough at any confidence.
   claim if @first_ahead >= 8
       and @interval.high < 0.0

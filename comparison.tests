@@ -165,6 +165,57 @@ test "a comparison is the model's, at any settings" (
   expect result.differing_items == gaps.count(gap => gap != 0)
 }
 
+// One system's answer to "(um) (you know) a b c".
+type Answer { errors: Errors, is_wordy: Bool }
+
+fn Answer.output(self) -> List<Text> {
+  words("um you know ".repeat(Int(@is_wordy)) + ["a b c", "a b z", "a y z", "x y z"][@errors])
+}
+
+fn compared_answers(answers: [(Answer, Answer)], resampling: Resampling) -> Comparison {
+  compare(
+    List.filled(answers.size, Reference.words("(um) (you know) a b c")),
+    answers.map(item => item.0.output()),
+    answers.map(item => item.1.output()),
+    resampling,
+  )
+}
+
+// Items come in runs, so that one system often leads. There are at most 16.
+type RunLength = Int where 0 <= it <= 4
+
+test "on a small collection, the verdict is the model's, at any settings" (
+  runs: [(Answer, Answer, RunLength); 4],
+  confidence: Percent,
+  seed: Int,
+) {
+  answers = runs.flat_map(run => List.filled(run.2, (run.0, run.1)))
+  result = compared_answers(answers, Resampling { ..quick, confidence, seed })
+  is_first = result.difference() < 0.0
+
+  // The system with the lower rate comes first in each pair.
+  errors = answers.map(((a, b)) => {
+    if is_first { (Int(a.errors), Int(b.errors)) } else { (Int(b.errors), Int(a.errors)) }
+  })
+
+  has_lead = result.difference() != 0.0
+    and if is_first { result.interval.high < 0.0 } else { result.interval.low > 0.0 }
+  is_confirmed = errors.sum(item => item.0) < errors.sum(item => item.1)
+    and 100.0 * model.chance_of_gap(errors) <= F64(100 - confidence)
+  expect result.verdict()
+    == if not has_lead {
+      Verdict.too_close
+    } else if errors.count(item => item.0 < item.1) < items_needed(confidence) {
+      Verdict.too_few_items
+    } else if not is_confirmed {
+      Verdict.too_close
+    } else if is_first {
+      Verdict.first_wins
+    } else {
+      Verdict.second_wins
+    }
+}
+
 test "swapping the systems mirrors the result" (errors: List<(Errors, Errors)>, seed: Int) {
   forward = compared(errors, Resampling { ..quick, seed })
   backward = compared(errors.map(item => (item.1, item.0)), Resampling { ..quick, seed })
@@ -187,4 +238,21 @@ test "between equally good systems, a winner is named about one time in twenty" 
 
   // 20 are expected, with a standard deviation of 4.4.
   expect 7 <= winners <= 33
+}
+
+test "neither optional words nor a small collection give equally good systems more winners" {
+  (size, is_wordy) = each((10, false), (10, true), (40, true))
+  var rng = random.new(7), winners = 0
+  for seed in 0..1000 {
+    var answers = List<(Answer, Answer)>()
+    for _ in 0..size {
+      first = Answer { errors: rng.below(4), is_wordy }
+      answers.push((first, Answer { errors: rng.below(4), is_wordy: false }))
+    }
+
+    verdict = compared_answers(answers, Resampling { ..quick, seed }).verdict()
+    if verdict is :first_wins | :second_wins { winners += 1 }
+  }
+
+  expect winners <= 50
 }

@@ -8,8 +8,8 @@
 
 pub module
 
-part reference, notation, counts, alignment, search, grade, overlap, resampling, comparison, report
-part wording
+part reference, notation, counts, alignment, search, grade, overlap, resampling, luck, comparison
+part report, wording
 part proofs/reference, proofs/builder, proofs/scan, proofs/grammar, proofs/search, proofs/resampling
 
 import random

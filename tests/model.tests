@@ -144,3 +144,21 @@ pub fn bootstrap(
   while 100 * (draws - 2 * (dropped + 1)) >= confidence * draws { dropped += 1 }
   (gaps[dropped], gaps[draws - 1 - dropped])
 }
+
+// The chance that the totals of errors would be at least as far apart as they are, if a fair coin
+// decided whether to swap each item's. With up to 53 items that differ, nothing is rounded.
+pub fn chance_of_gap(errors: [(Int, Int)]) -> F64 {
+  var chances = Map.of_pairs([((0, 0), 1.0)])
+  for (first, second) in errors {
+    var next = Map<(Int, Int), F64>()
+    for totals, chance in chances {
+      next.get_or_insert((totals.0 + first, totals.1 + second), 0.0) += chance / 2.0
+      next.get_or_insert((totals.0 + second, totals.1 + first), 0.0) += chance / 2.0
+    }
+
+    chances = next
+  }
+
+  apart = errors.sum(item => item.0 - item.1).abs()
+  chances.map((totals, chance) => if (totals.0 - totals.1).abs() >= apart { chance } else { 0.0 }).sum()
+}
