@@ -1,8 +1,6 @@
 # Notes
 
 ## Open questions about the spec
-- **Should the interval be wider for a small collection?** It's the plain percentile bootstrap. At 95%, between equally good systems, it named a winner in about 8% of trials with 8 to 15 items, 6% with 30 to 50, and 5% with 100. The alternative is to ask for a permutation test as well.
-- **Should saying the optional words lower a system's rate?** It does, since it lengthens the reading. So a system that's ahead on enough items can win with more errors in all. The alternative is to ask the winner for fewer errors in all too.
 - **Should spaces beside a bracket or a bar count by characters?** They do, so against `it is [grey | gray].` the output `it is grey.` has an error, and `it is gray.` has none. The alternative is to trim each alternative, which would change the meaning of `a[ |-]b`.
 
 ## Rules that must always hold
@@ -11,8 +9,9 @@
 3. Matches, substitutions and omissions add up exactly to the chosen reading's length.
 4. A collection's rates come from summed counts, never from averaged rates.
 5. No fragment is counted as shared more often than it occurs on either side.
-6. A winner is named only when the resampled interval excludes a tie, and it's never the system with the higher error rate, or one that made fewer errors on just one item or none.
-7. The same inputs and seed give the same report.
+6. A winner is named only when the resampled interval excludes a tie and the gap in errors is unlikely to be luck.
+7. A system that made as many errors in all as the other, or more, is never the winner. Nor is the one with the higher error rate, or one that made fewer errors on just one item or none.
+8. The same inputs and seed give the same report.
 
 ## Other rules
 - `[noise]` is refused, since with no bar it could mean a required word, an optional one or a label. So is a bar that isn't directly inside square brackets, and a backslash before anything but a mark.
@@ -29,5 +28,6 @@
 - An empty collection is graded with no errors, and has no winner.
 - Confidence is a whole percentage from 1 to 99, and there are at least 200 draws.
 - A winner has to be ahead on enough items, by making fewer errors on each. That's 2 at a confidence of 50% or less, 6 at 95% and 8 at 99%.
+- A lead on too few items is `too_few_items`, whatever the totals of errors. If only the totals or their chance stop a win, it's `too_close`, and the report begins as in `No winner: A made 108 errors and B made 100, which doesn't confirm A's lower rate.` The system with the lower rate comes first. The totals have no commas, and one is "1 error".
 - Reports show fragments of 1 to 4 tokens, and by default ten mistakes of each kind. Percentages have two places, or more if they would otherwise look like 0.
 - In a report, a character that can't be seen is written as its code, such as `\u{200f}`, in tokens and in the systems' names. A quote or a backslash in a token gets a backslash before it.

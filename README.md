@@ -50,13 +50,14 @@ Tokens are compared exactly. If case, punctuation or Unicode forms shouldn't cou
 |-|-|
 | `reference.align(output)` | An `Alignment`, with `steps`, `reading()`, `counts()` and `overlap(size)` |
 | `scoring.grade(references, outputs)` | A `Grade`, with `alignments`, `counts`, `error_rate()`, `overlap(size)`, `confusions()`, `omitted_tokens()`, `extra_tokens()` and `report()` |
-| `scoring.compare(references, first, second)` | A `Comparison`, with the grades `first` and `second`, `difference()`, `interval`, `verdict()` and `report()` |
+| `scoring.compare(references, first, second)` | A `Comparison`, with the grades `first` and `second`, `difference()`, `interval`, `luck`, `verdict()` and `report()` |
 
 - **The most favorable reading** gives the fewest errors. Ties go to the longest reading, and then to the most matches.
 - **The error rate** is substitutions, omissions and extras, over the length of the chosen readings. If that length is 0, it's taken as 1.
 - **A fragment** is a run of `size` tokens (an n-gram). An `Overlap` has the counts, `precision()`, `recall()` and `f_score()`.
 - **The interval** is a paired percentile bootstrap, over whole items, of the first rate minus the second. It takes the items to be independent. `compare` has a fourth argument, whose default is `scoring.Resampling { confidence: 95, draws: 10_000, seed: 0 }`.
-- **A winner** has the lower rate and an interval that excludes 0. It also has to make fewer errors than the other on enough items, which is six at 95%. `first_ahead` and `second_ahead` count those items.
+- **A winner** has the lower rate and an interval that excludes 0. It also has to make fewer errors than the other on enough items, which is six at 95%. `first_ahead` and `second_ahead` count those items. And it has to make fewer errors in all, by a gap that's unlikely to be luck.
+- **Luck** is judged by a paired permutation test. Suppose that on each item a fair coin decided whether to swap the two systems' error counts. The chance that their totals would be at least as far apart, in either direction, is `luck.as_far` out of `luck.outcomes`. For a win, it can be no more than the risk that your confidence allows, which is 5% at 95. Where 16 or fewer items differ in errors, that chance is exact. With more it's estimated from your seed and number of draws, with the real totals counted as one more draw, so a close verdict can change with the seed.
 
 Aligning an item takes time, and a byte of memory, for each pair of a reference token and an output token. One item of 10,000 words takes about a second and 150 MB, so split a book into pages. Brackets that are nested thousands deep take several times that memory. Comparing two systems on 20,000 sentences takes about five seconds.
 
@@ -71,17 +72,19 @@ For every call that returns:
 - **Grades.** A grade aligns each output with its own reference, and fails only if their numbers differ. Its counts are the sums of the items' counts, and its rate is worked out from those sums.
 - **Fragments.** In one item, a fragment is shared as often as it occurs on the side that has fewer. A collection's three fragment counts are exactly the sums of its items'.
 - **The interval.** `compare` makes as many draws as you ask for, from your seed. Each picks as many items as there are, the same ones for both systems, and takes the difference of the rates of their summed counts. The interval leaves out no more of those differences, at either end, than your confidence allows, and is the narrowest that does so.
-- **The winner.** A system wins exactly when the whole interval is on its side of a tie, its error rate is the lower one, and it made fewer errors than the other on enough items. That's n items, where 2 / 2^n is within the risk that your confidence allows.
+- **The winner.** A system wins exactly when the whole interval is on its side of a tie, its error rate is the lower one, it made fewer errors than the other both in all and on enough items, and `luck` is within the risk that your confidence allows. Enough is n items, where 2 / 2^n is within that risk.
+- **Luck.** Where 16 or fewer items differ in errors, `luck` is the exact chance, whatever the seed and draws. With more, it's out of your draws plus one, and is never 0. That it's then close to the true chance is only tested.
 
 ### Where the proofs stop
 
 - They don't say that a call returns. Indexes, overflow and the links in a reference's graph are checked at run time wherever they aren't proved.
-- They take Stet's word for what whitespace is, and for its generator's picks being fair. They show that the interval is the bootstrap's, and not that it holds the true difference 95% of the time. One test counts the false winners between equally good systems, on 50 items. With 8 to 15 items, expect nearer 8% than 5%.
+- They take Stet's word for what whitespace is, and for its generator's picks being fair. They show that the interval is the bootstrap's, and not that it holds the true difference 95% of the time. Tests count the false winners between equally good systems, on 10 to 50 items, with and without optional words.
 - Rates are compared as floats, after rounding.
 
 ### What's only tested
 
 - That invalid notation and split words are refused, and with which fault and place. Accepting and refusing are compared with a separate reader, on generated text and on every text of up to five marks, letters and spaces.
+- The estimate of luck, against a model that works out the true chance, on 17 to 130 items.
 - The lists of mistakes and their order, against a plain count.
 - Which of two equally good alignments is shown, and that a missed choice of words is blamed on the first.
 - That long fragments take no more memory than short ones.

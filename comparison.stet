@@ -5,8 +5,8 @@ part of scoring
 pub type Verdict =
   | first_wins
   | second_wins
-  | too_close      // Resampling doesn't confirm a lead.
-  | too_few_items  // It does, but the lead rests on so few items that it could be luck.
+  | too_close      // The interval doesn't confirm a lead, or the totals of errors don't.
+  | too_few_items  // The interval does, but the lead rests on so few items that it could be luck.
 
 pub type Comparison {
   pub readonly first: Grade,
@@ -18,10 +18,15 @@ pub type Comparison {
   pub readonly first_ahead: Size,
   pub readonly second_ahead: Size,
   pub readonly differing_items: Size,
+
+  // The chance that luck alone would put the totals of errors so far apart.
+  pub readonly luck: Luck,
 }
   claim @first_ahead == items_ahead(@first, @second)
   claim @second_ahead == items_ahead(@second, @first)
   claim @differing_items == @first_ahead + @second_ahead
+  claim @differing_items == gaps_of(paired_counts(@first, @second)).size
+  claim @luck.is_of(gaps_of(paired_counts(@first, @second)), @resampling)
 
 // Grades two systems' outputs, and resamples the items to see how far their rates could differ.
 // It takes the references and not two grades, so that the items are sure to be the same ones.
@@ -63,6 +68,7 @@ pub fn compare(
     first_ahead: items.count(item => item.first.errors() < item.second.errors()),
     second_ahead: items.count(item => item.second.errors() < item.first.errors()),
     differing_items: items.count(item => item.first.errors() != item.second.errors()),
+    luck: luck_of(items, resampling),
   }
 }
 
@@ -84,7 +90,7 @@ spec fn items_ahead(one: Grade, other: Grade) -> Int {
 pub fn Comparison.difference(self) -> F64 { @first.error_rate() - @second.error_rate() }
 
 // A system wins if it has the lower error rate, the whole interval is on its side of a tie, and
-// it made fewer errors on enough items.
+// it made fewer errors, both on enough items and in all, by a gap that's unlikely to be luck.
 pub fn Comparison.verdict(self) -> Verdict {
   claim if result is :first_wins { @interval.high < 0.0 }
   claim if result is :second_wins { @interval.low > 0.0 }
@@ -115,14 +121,30 @@ pub fn Comparison.verdict(self) -> Verdict {
 
   claim if result is :first_wins | :second_wins and @differing_items <= 16 { is_beyond_luck }
 
-  // A clear lead isn't passed over. Eight items are enough at any confidence.
+  // A clear lead that the errors confirm isn't passed over. Eight items are enough at any
+  // confidence.
+  spec is_unlikely = if @differing_items <= 16 {
+    is_beyond_luck
+  } else {
+    100 * @luck.as_far <= @luck.outcomes * (100 - @resampling.confidence)
+  }
+
+  spec is_confirmed = is_unlikely
+    and if @first.error_rate() < @second.error_rate() {
+      errors_of(@first.counts) < errors_of(@second.counts)
+    } else {
+      errors_of(@second.counts) < errors_of(@first.counts)
+    }
+
   claim if @first_ahead >= 8
+      and is_confirmed
       and @interval.high < 0.0
       and @first.error_rate() < @second.error_rate() {
     result is :first_wins
   }
 
   claim if @second_ahead >= 8
+      and is_confirmed
       and @interval.low > 0.0
       and @second.error_rate() < @first.error_rate() {
     result is :second_wins
@@ -134,15 +156,29 @@ pub fn Comparison.verdict(self) -> Verdict {
   spec ahead = if @first.error_rate() < @second.error_rate() { @first_ahead } else { @second_ahead }
   spec has_enough = rules_out_luck(ahead, @resampling.confidence)
 
-  claim (result is :first_wins | :second_wins) == (has_lead and has_enough)
-  claim (result is :too_close) == not has_lead
+  claim (result is :first_wins | :second_wins) == (has_lead and has_enough and is_confirmed)
+  claim (result is :too_few_items) == (has_lead and not has_enough)
 
-  first_leads = @interval.high < 0.0 and @first.error_rate() < @second.error_rate()
-  second_leads = @interval.low > 0.0 and @second.error_rate() < @first.error_rate()
-  if not first_leads and not second_leads { return :too_close }
-  lead = if first_leads { @first_ahead } else { @second_ahead }
-  if lead < items_needed(@resampling.confidence) { return :too_few_items }
-  if first_leads { :first_wins } else { :second_wins }
+  lead = @lead() else return :too_close
+  if lead.items < items_needed(@resampling.confidence) { return :too_few_items }
+  if lead.errors >= lead.other_errors { return :too_close }
+  if not @luck.is_unlikely(@resampling.confidence) { return :too_close }
+  if lead.is_first { :first_wins } else { :second_wins }
+}
+
+// Which system leads, the number of items that it's ahead on, and both totals of errors.
+type Lead { is_first: Bool, items: Size, errors: Int, other_errors: Int }
+
+// A system leads if it has the lower rate, and the whole interval is on its side of a tie.
+fn Comparison.lead(self) -> Lead? {
+  (first, second) = (@first.counts.errors(), @second.counts.errors())
+  if @interval.high < 0.0 and @first.error_rate() < @second.error_rate() {
+    Lead { is_first: true, items: @first_ahead, errors: first, other_errors: second }
+  } else if @interval.low > 0.0 and @second.error_rate() < @first.error_rate() {
+    Lead { is_first: false, items: @second_ahead, errors: second, other_errors: first }
+  } else {
+    none
+  }
 }
 
 // Resampling can't show variation that the collection lacks, so with one item every lead looks

@@ -220,6 +220,7 @@ test "swapping the systems mirrors the result" (errors: List<(Errors, Errors)>, 
   forward = compared(errors, Resampling { ..quick, seed })
   backward = compared(errors.map(item => (item.1, item.0)), Resampling { ..quick, seed })
   expect backward.interval == Interval { low: -forward.interval.high, high: -forward.interval.low }
+  expect backward.luck == forward.luck
   expect backward.verdict() == match forward.verdict() {
     :first_wins => Verdict.second_wins
     :second_wins => Verdict.first_wins

@@ -27,28 +27,34 @@ pub fn Comparison.report(
 }
 
 fn Comparison.conclusion(self, first_name: Str, second_name: Str) -> Text {
-  verdict = match @verdict() {
-    :first_wins => "{first_name} reliably beats {second_name}."
-    :second_wins => "{second_name} reliably beats {first_name}."
-    :too_close => "No winner: resampling shows no reliable difference."
-    :too_few_items => {
-      (leader, ahead) = if @difference() < 0.0 {
-        (first_name, @first_ahead)
-      } else {
-        (second_name, @second_ahead)
-      }
-
-      "No winner: {leader} made fewer errors on {ahead.with_noun("item", "items")}, "
-        + "and at least {items_needed(@resampling.confidence)} are needed."
-    }
-  }
-
   """
-    {verdict}
+    {@headline(first_name, second_name)}
     Error rate of {first_name} minus {second_name}: {hundredths(@difference())} points
     {@resampling.confidence}% interval: {hundredths(@interval.low)} to {hundredths(@interval.high)}
     Resampled {@resampling.draws} times, with seed {@resampling.seed}
     """
+}
+
+fn Comparison.headline(self, first_name: Str, second_name: Str) -> Text {
+  lead = @lead() else return "No winner: resampling shows no reliable difference."
+  (leader, other) = if lead.is_first {
+    (first_name, second_name)
+  } else {
+    (second_name, first_name)
+  }
+
+  match @verdict() {
+    :first_wins | :second_wins => "{leader} reliably beats {other}."
+    :too_close => {
+      // `with_noun` would add commas, which the report's other figures don't have.
+      noun = if lead.errors == 1 { "error" } else { "errors" }
+      "No winner: {leader} made {lead.errors} {noun} and {other} made {lead.other_errors}, "
+        + "which doesn't confirm {leader}'s lower rate."
+    }
+    :too_few_items =>
+      "No winner: {leader} made fewer errors on {lead.items.with_noun("item", "items")}, "
+        + "and at least {items_needed(@resampling.confidence)} are needed."
+  }
 }
 
 // The labels for the rows of `Grade.column`.

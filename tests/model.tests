@@ -160,5 +160,7 @@ pub fn chance_of_gap(errors: [(Int, Int)]) -> F64 {
   }
 
   apart = errors.sum(item => item.0 - item.1).abs()
-  chances.map((totals, chance) => if (totals.0 - totals.1).abs() >= apart { chance } else { 0.0 }).sum()
+  chances
+    .map((totals, chance) => if (totals.0 - totals.1).abs() >= apart { chance } else { 0.0 })
+    .sum()
 }
