@@ -98,6 +98,44 @@ test "by characters, a word that's left out leaves no space behind" {
   expect has_readings(Reference.characters("(a) (b)"), ["", "a", "b", "a/ /b"])
 }
 
+fn permits_just(text: Str, outputs: [Text]) -> Bool {
+  has_readings(Reference.characters(text), outputs.map(output => characters(output).join("/")))
+}
+
+test "by characters, either side of a spaced bar is right" {
+  reference = Reference.characters("it is [grey | gray].")
+  expect reference.align(characters(each("it is grey.", "it is gray."))).counts()
+    == Counts { matches: 11 }
+  expect reference.align(characters("it is grey .")).counts() == Counts { matches: 11, extras: 1 }
+}
+
+test "whitespace on both sides of a bar is layout" {
+  expect permits_just(each("gr[e  |  a]y", "gr[e\u{a0}\t|\r\n a]y"), ["grey", "gray"])
+  expect permits_just(each("x[a | | b]y", "x[a | |b]y", "x[a| | b]y"), ["xay", "xy", "xby"])
+  expect permits_just("x[ | ]y", ["xy"])
+  expect permits_just(`x[\\ | \|]y`, [`x\y`, "x|y"])
+}
+
+test "whitespace counts beside a bracket, on one side of a bar, and around a literal bar" {
+  expect permits_just("x[ a|b ]y", ["x ay", "xb y"])
+  expect permits_just("e[ |-|]mail", ["e mail", "e-mail", "email"])
+  expect permits_just("it['s| is]", ["it's", "it is"])
+  expect permits_just("x[a| |b]y", ["xay", "x y", "xby"])
+  expect permits_just(`a \| b`, ["a | b"])
+}
+
+test "by words, layout doesn't keep words apart" {
+  expect Reference.words("it[ is | was] late") fails NotationError { fault: :split_word, at: 9 }
+  expect Reference.words("[grey | gray].") fails NotationError { fault: :split_word, at: 13 }
+}
+
+test "layout neither hides a fault nor moves its place" {
+  unit = each(Unit.all)
+  expect parse("[a | b] (c", unit) fails NotationError { fault: :unclosed, at: 8 }
+  expect parse("a | b", unit) fails NotationError { fault: :stray_bar, at: 2 }
+  expect parse(`a\ | b`, unit) fails NotationError { fault: :bad_escape, at: 1 }
+}
+
 test "by characters, the readings are the model's, split like outputs" (phrase: Phrase) {
   expected = expand(phrase).map(reading => characters(reading.join(" ")).join("/"))
   expect has_readings(Reference.characters(write(phrase)), expected)
