@@ -1,5 +1,5 @@
 import ./tests/model { Phrase, expand, write }
-import ./tests/notation_model { Draft, split_characters, split_words, write_draft }
+import ./tests/notation_model { Draft, Space, split_characters, split_words, write_draft }
 
 // Lists the graph's readings, with a slash between tokens.
 fn Reference.readings(self) -> Set<Text> {
@@ -182,6 +182,34 @@ test "every text of up to five characters is read or refused as the model says" 
   for _ in 0..5 {
     texts = texts.flat_map(text => `é ()[]|\`.char_list().map(char => "{text}{char}"))
     expect texts.filter(text => not agrees_with_model(text, unit)).first_items(3) == []
+  }
+}
+
+test "every choice of up to seven letters, spaces, bars and backslashes is read as the model says" {
+  unit = each(Unit.all)
+  var texts: List<Text> = [""]
+  for _ in 0..7 {
+    texts = texts.flat_map(text => `a |\`.char_list().map(char => "{text}{char}"))
+    expect texts.filter(text => not agrees_with_model("x[{text}]y", unit)).first_items(3) == []
+  }
+}
+
+fn readings_or_none(text: Str, unit: Unit) -> Set<Text>? {
+  reference = parse(text, unit) catch _ { return none }
+  reference.readings()
+}
+
+test "spaces around its bar don't change a choice, wherever it stands" (
+  draft: Draft,
+  before: Space,
+  after: Space,
+  unit: Unit,
+) {
+  text = write_draft(draft) + " "
+  for at, _ in unicode.char_indices(text) {
+    spaced = "{text[..at]}[grey{before.written}|{after.written}gray]{text[at..]}"
+    expect readings_or_none(spaced, unit)
+      == readings_or_none("{text[..at]}[grey|gray]{text[at..]}", unit)
   }
 }
 

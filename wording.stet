@@ -4,7 +4,7 @@
 
 part of scoring
 
-// The grammar. A text is valid notation if it's how some Phrase is written.
+// The grammar. A text is valid notation if, without its layout, it's how some Phrase is written.
 pub spec type Phrase =
   | plain(List<Char>)
   | then(Phrase, Phrase)
@@ -13,9 +13,45 @@ pub spec type Phrase =
 
 pub spec type Alternatives = two(Phrase, Phrase) | more(Alternatives, Phrase)
 
-pub spec fn Phrase.is_written_as(self, text: Str) -> Bool { @written() == chars_of(text) }
+pub spec fn Phrase.is_written_as(self, text: Str) -> Bool {
+  @written() == without_layout(chars_of(text))
+}
 
 spec fn chars_of(text: Str) -> [Char] { text.chars.remaining() }
+
+spec fn without_layout(chars: [Char]) -> [Char] { kept_before(chars, chars.size) }
+
+// An escaped space is kept, so that `a\ | b` stays invalid, and isn't taken for `a\|b`.
+spec fn kept_before(chars: [Char], end: Int) -> [Char] {
+  if not 0 < end <= chars.size { return [] }
+  earlier = kept_before(chars, end - 1)
+  if is_layout(chars, end - 1) and not is_escaped(chars, end - 1) {
+    earlier
+  } else {
+    earlier + [chars[end - 1]]
+  }
+}
+
+// Where a bar has whitespace directly on both sides, all of that whitespace is layout. A literal
+// bar has a backslash on one side.
+spec fn is_layout(chars: [Char], at: Int) -> Bool {
+  any bar in 0..chars.size { is_layout_of(chars, at, bar) }
+}
+
+spec fn is_layout_of(chars: [Char], at: Int, bar: Int) -> Bool {
+  chars.get(bar) is some('|')
+    and is_whitespace(chars, bar - 1, bar)
+    and is_whitespace(chars, bar + 1, bar + 2)
+    and (is_whitespace(chars, at, bar) or is_whitespace(chars, bar + 1, at + 1))
+}
+
+spec fn is_whitespace(chars: [Char], start: Int, end: Int) -> Bool {
+  0 <= start < end <= chars.size and every at in start..end { chars[at].is_space() }
+}
+
+spec fn is_escaped(chars: [Char], at: Int) -> Bool {
+  0 < at <= chars.size and chars[at - 1] == '\\' and not is_escaped(chars, at - 1)
+}
 
 spec fn Phrase.written(self) -> [Char] {
   match self {

@@ -3,7 +3,16 @@
 // Random text is rarely valid, so a draft is written out in a way that always balances its
 // brackets. The size keeps the number of wordings small enough to list.
 pub type Draft = List<Stroke> where it.size <= 24
-pub type Stroke = letters(Letters) | word(Letters) | space(Space) | optional | choice | bar | close
+
+pub type Stroke =
+  | letters(Letters)
+  | word(Letters)
+  | space(Space)
+  | optional
+  | choice
+  | bar
+  | spaced_bar(Space, Space)
+  | close
 
 pub table Letters | written: Str {
   a               | "a"
@@ -37,7 +46,11 @@ pub fn write_draft(draft: Draft) -> Text {
         text.add("|")
         closers[closers.size - 1] = "]"
       }
-      :choice | :bar => {
+      :spaced_bar(before, after) if closers.last() is some(closer) and closer != ")" => {
+        text.add("{before.written}|{after.written}")
+        closers[closers.size - 1] = "]"
+      }
+      :choice | :bar | :spaced_bar(_, _) => {
         text.add("[")
         closers.push("|]")
       }
@@ -53,6 +66,28 @@ pub type Wording = List<Text>
 
 // Lists a text's wordings, or returns none if it isn't valid.
 pub fn wordings(text: Str) -> List<Wording>? {
+  if read_all(text) is none { none } else { read_all(without_layout(text)) }
+}
+
+// Trims both sides of each bar that has whitespace on both. A literal bar follows a backslash, so
+// it never does.
+fn without_layout(text: Str) -> Text {
+  parts = text.split('|').map(between => between.char_list())
+  var trimmed = copy parts
+  for next in 1..parts.size {
+    if (parts[next - 1].last() else '|').is_space() and (parts[next].first() else '|').is_space() {
+      while trimmed[next - 1].last() is some(char) and char.is_space() {
+        _ = trimmed[next - 1].pop()
+      }
+
+      while trimmed[next].first() is some(char) and char.is_space() { _ = trimmed[next].remove(0) }
+    }
+  }
+
+  trimmed.map(chars => chars.map(char => "{char}").join("")).join("|")
+}
+
+fn read_all(text: Str) -> List<Wording>? {
   var rest = text.char_list().reversed()
   found = try read_sequence(edit rest)
   if rest.is_empty() { found } else { none }
