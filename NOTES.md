@@ -1,10 +1,10 @@
 # Notes
 
 ## Open questions about the spec
-- **Should spaces beside a bracket or a bar count by characters?** They do, so against `it is [grey | gray].` the output `it is grey.` has an error, and `it is gray.` has none. The alternative is to trim each alternative, which would change the meaning of `a[ |-]b`.
+None.
 
 ## Rules that must always hold
-1. An output that matches any permitted reading has no errors.
+1. An output that matches any permitted reading has no errors, and `[grey | gray]` permits just what `[grey|gray]` does, wherever it stands.
 2. An output is graded whole, against a reading that the reference permits, and no other reading or alignment would give it fewer errors.
 3. Matches, substitutions and omissions add up exactly to the chosen reading's length.
 4. A collection's rates come from summed counts, never from averaged rates.
@@ -15,8 +15,10 @@
 
 ## Other rules
 - `[noise]` is refused, since with no bar it could mean a required word, an optional one or a label. So is a bar that isn't directly inside square brackets, and a backslash before anything but a mark.
-- By words, two pieces of text can't meet at a bracket with no space between them, so `colo(u)r` and `[grey | gray].` are refused.
-- By characters, a bracket may split a word, and spaces inside brackets count, so write `gr[e|a]y` without any. A character is a Unicode code point.
+- By words, two pieces of text can't meet at a bracket with no space between them, so `colo(u)r` and `[grey | gray].` are refused. A bar's layout is no such space, so `it[ is | was] late` is refused too.
+- An error's place counts bytes in the text as written, layout included. A backslash before layout, as in `a\ | b`, is refused.
+- By characters, a bracket may split a word, as in `gr[e | a]y`. A character is a Unicode code point.
+- Whitespace between two bars is layout if it is for either, so `x[a | | b]y` and `x[a | |b]y` both permit `xy`.
 - The most favorable reading is the one with the fewest errors, even if another would give a lower rate. For `[a | b c d e f]`, the output `b c` is graded against `a`, with 2 errors (200%), and not against the other reading, with 3 (60%).
 - Saying optional words lengthens the reading, and so lowers the rate.
 - A summed length of 0 divides as 1, in a collection or in one resample of it. So against silence, a silent output scores 0 and three extras score 300%.

@@ -24,7 +24,8 @@ pub NotationError is Shown {
 }
 
 // Reads a reference whose tokens are words, such as "(well) it [is not | isn't] late". Groups can
-// be nested, an alternative can be empty, and a backslash makes any of ( ) [ ] | \ literal.
+// be nested, an alternative can be empty, and a backslash makes any of ( ) [ ] | \ literal. Where a
+// bar has whitespace directly on both sides, that whitespace is layout, and belongs to no reading.
 pub fn Reference.words(text: Str) -> Reference fails NotationError {
   // Valid text that splits no word is accepted, and has just the readings that were written.
   claim every phrase: Phrase {
@@ -57,7 +58,7 @@ pub fn Reference.characters(text: Str) -> Reference fails NotationError {
 type Unit = word | character
 
 fn parse(text: Str, unit: Unit) -> Reference fails NotationError {
-  spec end = Cursor.start(unit).after_all(chars_of(text))
+  spec end = Cursor.start(unit).after_all(without_layout(chars_of(text)))
 
   claim succeeds == (end.state.is_accepted() and not end.is_escaped)
   claim if succeeds { result.has_wordings(end.state.wordings, unit) }
@@ -100,7 +101,7 @@ table mark(char: Char) -> Piece? {
 // Returns the text's pieces, each with the offset where it starts. They're the same for both units,
 // so `unit` is only there for the proof.
 fn scan(text: Str, unit: ProofOnly<Unit>) -> List<(Size, Piece)> fails NotationError {
-  spec end = Cursor.start(unit).after_all(chars_of(text))
+  spec end = Cursor.start(unit).after_all(without_layout(chars_of(text)))
 
   claim if succeeds {
     result.all(entry => entry.1.is_valid()) and end == cursor_after(result, unit, false)
@@ -108,17 +109,15 @@ fn scan(text: Str, unit: ProofOnly<Unit>) -> List<(Size, Piece)> fails NotationE
 
   claim if fails { end.state.is_malformed or end.is_escaped }
 
+  chars = text.char_list()
+  layout = find_layout(chars)
   var pieces = List<(Size, Piece)>(), escape_at: Size? = none, at: Size = 0
-  spec var done: [Char] = []
-  for char in text.chars {
-    invariant done + chars_of(_rest) == chars_of(text)
-    invariant Cursor.start(unit).after_all(done)
+  for index, char in chars {
+    invariant (escape_at is not none) == is_escaped(chars, index)
+    invariant Cursor.start(unit).after_all(kept_before(chars, index))
       == cursor_after(pieces, unit, escape_at is not none)
 
-    prove Cursor.start(unit).after_all(done + [char])
-      == Cursor.start(unit).after_all(done).after_char(char)
-    spec done = done + [char]
-    proof one_after_another(Cursor.start(unit), done, chars_of(text)[done.size..])
+    proof a_bad_escape_stands(Cursor.start(unit), chars, index + 1)
     if escape_at.take() is some(backslash) {
       if char != '\\' and mark(char) is none {
         fail NotationError { fault: :bad_escape, at: backslash }
@@ -130,7 +129,7 @@ fn scan(text: Str, unit: ProofOnly<Unit>) -> List<(Size, Piece)> fails NotationE
     } else if mark(char) is some(piece) {
       pieces.push((at, piece))
     } else if char.is_space() {
-      pieces.push((at, :space))
+      if not layout[index] { pieces.push((at, :space)) }
     } else {
       add_letter(edit pieces, char, at)
     }
@@ -140,6 +139,45 @@ fn scan(text: Str, unit: ProofOnly<Unit>) -> List<(Size, Piece)> fails NotationE
 
   if escape_at is some(backslash) { fail NotationError { fault: :bad_escape, at: backslash } }
   pieces
+}
+
+// Says of each character whether it's layout. That isn't just cut from the text, which would move
+// the places of errors, and make `a\ | b` valid.
+fn find_layout(chars: [Char]) -> List<Bool> {
+  claim result.size == chars.size and every at, found in result { found == is_layout(chars, at) }
+
+  var layout = List.filled(chars.size, false)
+  for bar, char in chars {
+    invariant layout.size == chars.size
+    invariant every at, found in layout {
+      found == any done in 0..bar { is_layout_of(chars, at, done) }
+    }
+
+    if char != '|' { continue }
+    (start, end) = whitespace_around(chars, bar)
+    if start < bar and bar + 1 < end {
+      for at in start..end {
+        if at != bar { layout[at] = true }
+      }
+    }
+  }
+
+  layout
+}
+
+// Returns where the whitespace before a bar starts, and where the whitespace after it ends.
+fn whitespace_around(chars: [Char], bar: Size) -> (Int, Int) {
+  require bar < chars.size
+  claim 0 <= result.0 <= bar < result.1 <= chars.size
+  claim every at: Int { is_whitespace(chars, at, bar) == (result.0 <= at < bar) }
+  claim every at: Int {
+    is_whitespace(chars, bar + 1, at) == (bar + 1 < at <= result.1)
+  }
+
+  var start: Int = bar, end = bar + 1
+  while start > 0 and chars[start - 1].is_space() { start -= 1 }
+  while end < chars.size and chars[end].is_space() { end += 1 }
+  (start, end)
 }
 
 fn add_letter(edit pieces: List<(Size, Piece)>, char: Char, at: Size) {

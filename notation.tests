@@ -206,7 +206,7 @@ test "spaces around its bar don't change a choice, wherever it stands" (
   unit: Unit,
 ) {
   text = write_draft(draft) + " "
-  for at, _ in unicode.char_indices(text) {
+  for (at, _) in unicode.char_indices(text) {
     spaced = "{text[..at]}[grey{before.written}|{after.written}gray]{text[at..]}"
     expect readings_or_none(spaced, unit)
       == readings_or_none("{text[..at]}[grey|gray]{text[at..]}", unit)

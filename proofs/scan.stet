@@ -38,6 +38,17 @@ proof fn one_after_another(cursor: Cursor, first: [Char], second: [Char]) {
   if second.size > 0 { one_after_another(cursor, first, second[..second.size - 1]) }
 }
 
+// So the code may stop at a bad escape, though a Cursor reads on.
+proof fn a_bad_escape_stands(cursor: Cursor, chars: [Char], done: Int) {
+  require 0 <= done <= chars.size
+  decreases chars.size - done
+  claim if cursor.after_all(kept_before(chars, done)).state.is_malformed {
+    cursor.after_all(without_layout(chars)).state.is_malformed
+  }
+
+  if done < chars.size { a_bad_escape_stands(cursor, chars, done + 1) }
+}
+
 spec fn cursor_after(pieces: [(Size, Piece)], unit: Unit, is_escaped: Bool) -> Cursor {
   Cursor {
     state: expand_pieces(pieces, unit),
