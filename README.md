@@ -67,7 +67,7 @@ Aligning an item takes time, and a byte of memory, for each pair of a reference 
 
 For every call that returns:
 
-- **References.** Valid notation is accepted, except that by words a bracket mustn't split a word. The reference then permits the readings that were written, without their bars' layout, and no others. wording.stet defines the notation for these claims. `Reference.exact` permits just its tokens.
+- **References.** Valid notation is accepted, except that by words a bracket mustn't split a word. The reference then permits the readings that were written, without their bars' layout, and no others. wording.stet defines the notation for these claims, and shows that `[grey | gray]` means what `[grey|gray]` does, wherever it stands. `Reference.exact` permits just its tokens.
 - **No errors.** An output has no errors exactly when it's a permitted reading. `scoring.words` and `scoring.characters` split an output just as a reading is split. So any text that you get by making a reference's choices is counted as having no errors (proved.stet).
 - **Alignment.** It covers the whole output and a permitted reading, and no other alignment with any permitted reading is more favorable.
 - **Counts.** Matches, substitutions and omissions add up to the chosen reading's length, and matches, substitutions and extras to the output's.
@@ -86,7 +86,6 @@ For every call that returns:
 ### What's only tested
 
 - That invalid notation and split words are refused, and with which fault and place. Accepting and refusing are compared with a separate reader, on generated text and on every text of up to five marks, letters and spaces.
-- That `[grey | gray]` and `[grey|gray]` are read or refused alike, at every place in generated text.
 - The estimate of luck, against a model that works out the true chance, on 17 to 130 items.
 - The lists of mistakes and their order, against a plain count.
 - Which of two equally good alignments is shown, and that a missed choice of words is blamed on the first.

@@ -10,7 +10,8 @@ pub module
 
 part reference, notation, counts, alignment, search, grade, overlap, resampling, luck, comparison
 part report, wording
-part proofs/reference, proofs/builder, proofs/scan, proofs/grammar, proofs/search, proofs/resampling
+part proofs/reference, proofs/builder, proofs/scan, proofs/layout, proofs/grammar, proofs/search
+part proofs/resampling
 
 import random
 import unicode

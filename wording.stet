@@ -53,6 +53,19 @@ spec fn is_escaped(chars: [Char], at: Int) -> Bool {
   0 < at <= chars.size and chars[at - 1] == '\\' and not is_escaped(chars, at - 1)
 }
 
+// `[grey | gray]` is written for the same phrase as `[grey|gray]`, whatever comes before and after.
+pub proof fn spacing_a_bar_changes_nothing(before: [Char], after: [Char]) {
+  spec spaced = before + [' ', '|', ' '] + after
+  spec tight = before + ['|'] + after
+
+  require ends_in_letter(before), before.last() is not some('|' | '\\')
+  require starts_with_letter(after), after.first() is not some('|')
+
+  claim without_layout(spaced) == without_layout(tight)
+
+  kept_alike(spaced, tight, before.size, tight.size)
+}
+
 spec fn Phrase.written(self) -> [Char] {
   match self {
     :plain(chars) => chars.flat_map(char => escaped(char))
