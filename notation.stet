@@ -148,7 +148,6 @@ fn find_layout(chars: [Char]) -> List<Bool> {
 
   var layout = List.filled(chars.size, false)
   for bar, char in chars {
-    invariant layout.size == chars.size
     invariant every at, found in layout {
       found == any done in 0..bar { is_layout_of(chars, at, done) }
     }

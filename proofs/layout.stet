@@ -38,14 +38,7 @@ proof fn kept_alike(spaced: [Char], tight: [Char], bar: Int, end: Int) {
       prove is_layout(spaced, end - 1) == is_layout(tight, end - 1)
     } else if end == bar + 1 {
       prove is_layout_of(spaced, bar, bar + 1) and is_layout_of(spaced, bar + 2, bar + 1)
-      prove not is_layout(spaced, bar + 1) and not is_layout(tight, bar)
-      prove kept_before(spaced, bar + 1) == kept_before(spaced, bar)
-      prove kept_before(spaced, bar + 2) == kept_before(spaced, bar) + ['|']
     } else {
-      prove every other: Int {
-        is_layout_of(spaced, end + 1, other + 2) == is_layout_of(tight, end - 1, other)
-      }
-
       prove every other: Int {
         is_layout_of(spaced, end + 1, other) == is_layout_of(tight, end - 1, other - 2)
       }
