@@ -98,8 +98,8 @@ test "by characters, a word that's left out leaves no space behind" {
   expect has_readings(Reference.characters("(a) (b)"), ["", "a", "b", "a/ /b"])
 }
 
-fn permits_just(text: Str, outputs: [Text]) -> Bool {
-  has_readings(Reference.characters(text), outputs.map(output => characters(output).join("/")))
+fn permits_just(reference: Reference, outputs: [Text]) -> Bool {
+  has_readings(reference, outputs.map(output => characters(output).join("/")))
 }
 
 test "by characters, either side of a spaced bar is right" {
@@ -110,18 +110,22 @@ test "by characters, either side of a spaced bar is right" {
 }
 
 test "whitespace on both sides of a bar is layout" {
-  expect permits_just(each("gr[e  |  a]y", "gr[e\u{a0}\t|\r\n a]y"), ["grey", "gray"])
-  expect permits_just(each("x[a | | b]y", "x[a | |b]y", "x[a| | b]y"), ["xay", "xy", "xby"])
-  expect permits_just("x[ | ]y", ["xy"])
-  expect permits_just(`x[\\ | \|]y`, [`x\y`, "x|y"])
+  expect permits_just(Reference.characters(each("gr[e  |  a]y", "gr[e\u{a0}\t|\r\n a]y")), [
+    "grey", "gray",
+  ])
+  expect permits_just(Reference.characters(each("x[a | | b]y", "x[a | |b]y", "x[a| | b]y")), [
+    "xay", "xy", "xby",
+  ])
+  expect permits_just(Reference.characters("x[ | ]y"), ["xy"])
+  expect permits_just(Reference.characters(`x[\\ | \|]y`), [`x\y`, "x|y"])
 }
 
 test "whitespace counts beside a bracket, on one side of a bar, and around a literal bar" {
-  expect permits_just("x[ a|b ]y", ["x ay", "xb y"])
-  expect permits_just("e[ |-|]mail", ["e mail", "e-mail", "email"])
-  expect permits_just("it['s| is]", ["it's", "it is"])
-  expect permits_just("x[a| |b]y", ["xay", "x y", "xby"])
-  expect permits_just(`a \| b`, ["a | b"])
+  expect permits_just(Reference.characters("x[ a|b ]y"), ["x ay", "xb y"])
+  expect permits_just(Reference.characters("e[ |-|]mail"), ["e mail", "e-mail", "email"])
+  expect permits_just(Reference.characters("it['s| is]"), ["it's", "it is"])
+  expect permits_just(Reference.characters("x[a| |b]y"), ["xay", "x y", "xby"])
+  expect permits_just(Reference.characters(`a \| b`), ["a | b"])
 }
 
 test "by words, layout doesn't keep words apart" {
