@@ -12,6 +12,9 @@ None.
 6. A winner is named only when the resampled interval excludes a tie and the gap in errors is unlikely to be luck.
 7. A system that made as many errors in all as the other, or more, is never the winner. Nor is the one with the higher error rate, or one that made fewer errors on just one item or none.
 8. The same inputs and seed give the same report.
+9. Where groups are named, every item is in exactly one. The groups' counts add up exactly to the collection's, and naming groups changes none of the collection's counts, rates or mistakes.
+10. With groups, a system that's ahead on too few of them never wins, however many items they hold.
+11. With groups, a winner is named only when resampling whole groups excludes a tie, and swapping whole groups shows that the gap in errors is unlikely to be luck.
 
 ## Other rules
 - `[noise]` is refused, since with no bar it could mean a required word, an optional one or a label. So is a bar that isn't directly inside square brackets, and a backslash before anything but a mark.
@@ -31,5 +34,10 @@ None.
 - Confidence is a whole percentage from 1 to 99, and there are at least 200 draws.
 - A winner has to be ahead on enough items, by making fewer errors on each. That's 2 at a confidence of 50% or less, 6 at 95% and 8 at 99%.
 - A lead on too few items is `too_few_items`, whatever the totals of errors. If only the totals or their chance stop a win, it's `too_close`, and the report begins as in `No winner: A made 108 errors and B made 100, which doesn't confirm A's lower rate.` The system with the lower rate comes first. The totals have no commas, and one is "1 error".
+- Any text is a group's name, even an empty one, and names are compared exactly. The wrong number of names fails as in `got 4 group names for 5 references`, but a wrong number of outputs, from either system, is reported first.
+- Groups whose computed rates or differences are equal are listed in the order of their names' bytes.
+- Groups are drawn and swapped in the order of their first items. So renaming them changes no interval, chance or verdict, and with a group for each item those are exactly as without groups.
+- With groups, a comparison's report says `made fewer errors on 5 groups`, `which over 8 groups doesn't confirm` and `Resampled 10000 times over 8 groups`. The last two count every group, whether or not its errors differ. The numbers have no commas, and one is "1 group".
+- The table of groups stands between the figures and the mistakes, and has every group, however few mistakes are listed. An empty collection has no table, and is resampled `over 0 groups`.
 - Reports show fragments of 1 to 4 tokens, and by default ten mistakes of each kind. Percentages have two places, or more if they would otherwise look like 0.
-- In a report, a character that can't be seen is written as its code, such as `\u{200f}`, in tokens and in the systems' names. A quote or a backslash in a token gets a backslash before it.
+- In a report, a character that can't be seen is written as its code, such as `\u{200f}`, in tokens and in the names of systems and groups. A token or a group's name is quoted, and a quote or a backslash in it gets a backslash before it.
