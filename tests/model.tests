@@ -164,3 +164,24 @@ pub fn chance_of_gap(errors: [(Int, Int)]) -> F64 {
     .map((totals, chance) => if (totals.0 - totals.1).abs() >= apart { chance } else { 0.0 })
     .sum()
 }
+
+// With few names, items often share one. Their order here isn't that of their bytes.
+pub table Speaker | written: Str {
+  bo              | "bo"
+  accented        | "\u{e9}"
+  ann             | "ann"
+  nobody          | ""
+  capital         | "Ann"
+  spaced          | "ann "
+}
+
+// The positions that have each name, in the order in which the names first appear.
+pub fn groups_of(names: [Text]) -> List<List<Int>> {
+  var groups = List<List<Int>>()
+  for first, name in names {
+    if names[..first].has(name) { continue }
+    groups.push(List.filled_by(names.size, at => Int(at)).filter(at => names[at] == name))
+  }
+
+  groups
+}
