@@ -10,6 +10,19 @@ pub fn Grade.report(self, listed: Size = 10) -> Text {
   paragraphs([figures(labels(), [@column()])] + @mistakes(listed, ""))
 }
 
+// The collection's report, with a row for every group between its figures and its mistakes.
+pub fn GroupedGrade.report(self, listed: Size = 10) -> Text {
+  headings: List<Text> = [
+    "Name", "Items", "Reading length", "Substitutions", "Omissions", "Extras", "Error rate",
+  ]
+
+  paragraphs(
+    [figures(labels(), [@overall.column()])]
+      + group_table(headings, @groups.map(group => group.row()))
+      + @overall.mistakes(listed, "")
+  )
+}
+
 // The verdict, both systems' figures side by side, and up to `listed` mistakes of each kind.
 pub fn Comparison.report(
   self,
@@ -94,6 +107,28 @@ fn figures(labels: [Text], columns: [List<Text>]) -> Text {
   unicode.format_table(rows, [:left, :right, :right])
 }
 
+// Returns the table as a paragraph, unless it has no rows. An empty cell indents each line.
+fn group_table(headings: [Text], rows: [List<Text>]) -> List<Text> {
+  if rows.is_empty() { return [] }
+  lines = [[Text("")] + headings] + rows.map(row => [Text("")] + row)
+  sides =
+    List<unicode.Align>.filled_by(headings.size + 1, at => if at <= 1 { :left } else { :right })
+  ["Groups\n{unicode.format_table(lines, sides)}"]
+}
+
+fn GradedGroup.row(self) -> List<Text> {
+  counts = @grade.counts
+  [
+    quoted(@name),
+    "{@positions.size}",
+    "{counts.length()}",
+    "{counts.substitutions}",
+    "{counts.omissions}",
+    "{counts.extras}",
+    percent(@grade.error_rate()),
+  ]
+}
+
 // Returns a paragraph for each kind of mistake that was made.
 fn Grade.mistakes(self, listed: Size, by_whom: Str) -> List<Text> {
   lists = [
@@ -116,7 +151,8 @@ fn confusion_row(entry: Confusion) -> List<Text> {
 
 fn token_count_row(entry: TokenCount) -> List<Text> { ["", "{entry.count}", quoted(entry.token)] }
 
-// Tokens are quoted, since one may be a space. No two are written in the same way.
+// Tokens and groups' names are quoted, since one may be a space. No two are written in the same
+// way.
 fn quoted(token: Str) -> Text {
   escaped_token = token.replace(`\`, `\\`).replace(`"`, `\"`)
   "\"{visible(escaped_token)}\""

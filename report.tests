@@ -1,4 +1,4 @@
-import ./tests/helpers { graded }
+import ./tests/helpers { graded, graded_by_group, speakers }
 
 test "a grade's report has its figures and its commonest mistakes" {
   result = graded([("two (big) cats sat", "to cats sat"), ("the two of us", "to of as um")])
@@ -275,5 +275,37 @@ test "no name adds a line to a report, or anything that can't be seen" (name: Li
 
   lines = result.report(text_of(name), text_of(name)).lines()
   expect lines.size == result.report().lines().size
+  expect lines.all(line => can_be_seen(line))
+}
+
+test "a grade's groups are all listed, between its figures and its mistakes" {
+  (result, listed) = (speakers(), each(0, 1, 10))
+  figures_alone = result.overall.report(listed: 0)
+  groups = """
+    Groups
+      Name   Items  Reading length  Substitutions  Omissions  Extras  Error rate
+      ""         1               0              0          0       2     200.00%
+      "Ann"      1               3              0          1       0      33.33%
+      "ann"      1               3              1          0       0      33.33%
+      "bo"       2               5              1          0       0      20.00%
+    """
+
+  expect figures_alone.contains(" 45.45%\n")
+  expect result.report(listed)
+    == result.overall.report(listed).replace(figures_alone, "{figures_alone}\n\n{groups}")
+}
+
+test "an empty collection's grade has no table of groups" {
+  expect graded_by_group([]).report() == graded([]).report()
+}
+
+test "a group's name is quoted and escaped in a grade's report" {
+  expect graded_by_group([("a\"b\u{200f}", "a", "a")]).report().contains(`  "a\"b\u{200f}"  `)
+}
+
+test "each group's name can be seen, and read back exactly" (marks: List<Mark>) {
+  name = text_of(marks)
+  lines = graded_by_group([(name, "a", "a")]).report().lines()
+  expect lines.flat_map(line => tokens_in(line)) == [name]
   expect lines.all(line => can_be_seen(line))
 }
