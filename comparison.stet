@@ -159,23 +159,58 @@ pub fn Comparison.verdict(self) -> Verdict {
   claim (result is :first_wins | :second_wins) == (has_lead and has_enough and is_confirmed)
   claim (result is :too_few_items) == (has_lead and not has_enough)
 
+  @evidence().verdict()
+}
+
+// All that a verdict rests on, and that a report opens with.
+type Evidence {
+  totals: Pair,
+  resampling: Resampling,
+  interval: Interval,
+  first_ahead: Size,
+  second_ahead: Size,
+  luck: Luck,
+}
+
+fn Comparison.evidence(self) -> Evidence {
+  Evidence {
+    totals: Pair { first: @first.counts, second: @second.counts },
+    resampling: @resampling,
+    interval: @interval,
+    first_ahead: @first_ahead,
+    second_ahead: @second_ahead,
+    luck: @luck,
+  }
+}
+
+fn Evidence.verdict(self) -> Verdict {
   lead = @lead() else return :too_close
-  if lead.items < items_needed(@resampling.confidence) { return :too_few_items }
+  if lead.ahead < items_needed(@resampling.confidence) { return :too_few_items }
   if lead.errors >= lead.other_errors { return :too_close }
   if not @luck.is_unlikely(@resampling.confidence) { return :too_close }
   if lead.is_first { :first_wins } else { :second_wins }
 }
 
 // Which system leads, the number of items that it's ahead on, and both totals of errors.
-type Lead { is_first: Bool, items: Size, errors: Int, other_errors: Int }
+type Lead { is_first: Bool, ahead: Size, errors: Int, other_errors: Int }
 
 // A system leads if it has the lower rate, and the whole interval is on its side of a tie.
-fn Comparison.lead(self) -> Lead? {
-  (first, second) = (@first.counts.errors(), @second.counts.errors())
-  if @interval.high < 0.0 and @first.error_rate() < @second.error_rate() {
-    Lead { is_first: true, items: @first_ahead, errors: first, other_errors: second }
-  } else if @interval.low > 0.0 and @second.error_rate() < @first.error_rate() {
-    Lead { is_first: false, items: @second_ahead, errors: second, other_errors: first }
+fn Evidence.lead(self) -> Lead? {
+  Pair { first, second } = @totals
+  if @interval.high < 0.0 and first.error_rate() < second.error_rate() {
+    Lead {
+      is_first: true,
+      ahead: @first_ahead,
+      errors: first.errors(),
+      other_errors: second.errors(),
+    }
+  } else if @interval.low > 0.0 and second.error_rate() < first.error_rate() {
+    Lead {
+      is_first: false,
+      ahead: @second_ahead,
+      errors: second.errors(),
+      other_errors: first.errors(),
+    }
   } else {
     none
   }

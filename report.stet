@@ -31,24 +31,23 @@ pub fn Comparison.report(
   listed: Size = 10,
 ) -> Text {
   (first, second) = (visible(first_name), visible(second_name))
-  columns = [[first] + @first.column(), [second] + @second.column()]
   paragraphs(
-    [@conclusion(first, second), figures([Text("")] + labels(), columns)]
+    [@evidence().conclusion(first, second), side_by_side(first, @first, second, @second)]
       + @first.mistakes(listed, " by {first}")
       + @second.mistakes(listed, " by {second}")
   )
 }
 
-fn Comparison.conclusion(self, first_name: Str, second_name: Str) -> Text {
+fn Evidence.conclusion(self, first_name: Str, second_name: Str) -> Text {
   """
     {@headline(first_name, second_name)}
-    Error rate of {first_name} minus {second_name}: {hundredths(@difference())} points
+    Error rate of {first_name} minus {second_name}: {hundredths(@totals.difference())} points
     {@resampling.confidence}% interval: {hundredths(@interval.low)} to {hundredths(@interval.high)}
     Resampled {@resampling.draws} times, with seed {@resampling.seed}
     """
 }
 
-fn Comparison.headline(self, first_name: Str, second_name: Str) -> Text {
+fn Evidence.headline(self, first_name: Str, second_name: Str) -> Text {
   lead = @lead() else return "No winner: resampling shows no reliable difference."
   (leader, other) = if lead.is_first {
     (first_name, second_name)
@@ -65,7 +64,7 @@ fn Comparison.headline(self, first_name: Str, second_name: Str) -> Text {
         + "which doesn't confirm {leader}'s lower rate."
     }
     :too_few_items =>
-      "No winner: {leader} made fewer errors on {lead.items.with_noun("item", "items")}, "
+      "No winner: {leader} made fewer errors on {lead.ahead.with_noun("item", "items")}, "
         + "and at least {items_needed(@resampling.confidence)} are needed."
   }
 }
@@ -100,6 +99,11 @@ fn Grade.column(self) -> List<Text> {
   }
 
   cells
+}
+
+fn side_by_side(first_name: Str, first: Grade, second_name: Str, second: Grade) -> Text {
+  columns = [[Text(first_name)] + first.column(), [Text(second_name)] + second.column()]
+  figures([Text("")] + labels(), columns)
 }
 
 fn figures(labels: [Text], columns: [List<Text>]) -> Text {
