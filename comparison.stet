@@ -55,11 +55,7 @@ pub fn compare(
 
   first = grade(references, first_outputs)
   second = grade(references, second_outputs)
-  items = List.filled_by(references.size, at => {
-    Pair { first: first.alignments[at].counts(), second: second.alignments[at].counts() }
-  })
-
-  prove items == paired_counts(first, second)
+  items = item_pairs(first, second)
   Comparison {
     first,
     second,
@@ -70,6 +66,15 @@ pub fn compare(
     differing_items: items.count(item => item.first.errors() != item.second.errors()),
     luck: luck_of(items, resampling),
   }
+}
+
+fn item_pairs(first: Grade, second: Grade) -> List<Pair> {
+  require first.alignments.size == second.alignments.size
+  claim result == paired_counts(first, second)
+
+  List.filled_by(first.alignments.size, at => {
+    Pair { first: first.alignments[at].counts(), second: second.alignments[at].counts() }
+  })
 }
 
 // The two systems' counts for each item.
@@ -162,7 +167,8 @@ pub fn Comparison.verdict(self) -> Verdict {
   @evidence().verdict()
 }
 
-// All that a verdict rests on, and that a report opens with.
+// All that a verdict rests on, and that a report opens with. Where there are groups, it's those
+// that a system is ahead on, and otherwise items.
 type Evidence {
   totals: Pair,
   resampling: Resampling,
@@ -191,7 +197,7 @@ fn Evidence.verdict(self) -> Verdict {
   if lead.is_first { :first_wins } else { :second_wins }
 }
 
-// Which system leads, the number of items that it's ahead on, and both totals of errors.
+// Which system leads, how many items or groups it's ahead on, and both totals of errors.
 type Lead { is_first: Bool, ahead: Size, errors: Int, other_errors: Int }
 
 // A system leads if it has the lower rate, and the whole interval is on its side of a tie.
@@ -223,7 +229,7 @@ pub spec fn rules_out_luck(items: Int, confidence: Int) -> Bool {
   items >= 0 and 2 * 100 <= (1 << items) * (100 - confidence)
 }
 
-// The least number of items that a winner has to be ahead on, to rule out luck.
+// The least number of items or groups that a winner has to be ahead on, to rule out luck.
 table items_needed(confidence: Percent) -> Int {
   1..=50  => 2
   51..=75 => 3

@@ -14,8 +14,8 @@ pub data Resampling { confidence: Percent = 95, draws: Draws = 10_000, seed: Int
 // Bounds on the first system's error rate minus the second's. Below 0, the first is better.
 pub data Interval { low: F64, high: F64 }
 
-// One item's counts for both systems. They're drawn together, so that an item that's hard for both
-// doesn't widen the interval.
+// One item's counts for both systems, or one whole group's. They're drawn together, so that an item
+// that's hard for both doesn't widen the interval.
 type Pair { first: Counts, second: Counts }
 
 fn Pair.difference(self) -> F64 {

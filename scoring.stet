@@ -9,7 +9,7 @@
 pub module
 
 part reference, notation, counts, alignment, search, grade, overlap, resampling, luck, comparison
-part groups, report, wording
+part groups, grouped_comparison, report, wording
 part proofs/reference, proofs/builder, proofs/scan, proofs/layout, proofs/grammar, proofs/search
 part proofs/resampling
 

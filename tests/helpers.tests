@@ -1,4 +1,4 @@
-import ../scoring { Grade, GroupedGrade, Reference }
+import ../scoring { Grade, GroupedComparison, GroupedGrade, Reference, Resampling }
 
 // Grades pairs of a reference and an output, by words.
 pub fn graded(items: [(Str, Str)]) -> Grade {
@@ -22,4 +22,38 @@ pub fn speakers() -> GroupedGrade {
     ("Ann", "b c d", "b c"),
     ("", "", "x y"),
   ])
+}
+
+// An item of the group `name`, with two systems' outputs for the reference "a b".
+pub data Answers { name: Text, first: Text, second: Text }
+
+pub fn for_first(name: Str) -> Answers { Answers { name, first: "a b", second: "a x" } }
+pub fn for_second(name: Str) -> Answers { Answers { name, first: "a x", second: "a b" } }
+
+pub fn compared_by_group(
+  items: [Answers],
+  resampling: Resampling = Resampling {},
+) -> GroupedComparison {
+  scoring.compare_by_group(
+    List.filled(items.size, Reference.words("a b")),
+    items.map(item => scoring.words(item.first)),
+    items.map(item => scoring.words(item.second)),
+    items.map(item => item.name),
+    resampling,
+  )
+}
+
+// 120 items that are all for the first system, dealt in turn into groups.
+pub fn dealt_into(groups: Size) -> List<Answers> {
+  List.filled_by(120, at => for_first("{at % groups}"))
+}
+
+// Seven groups of ten items for the first system, and one for the second.
+pub fn seven_groups_to_one() -> List<Answers> {
+  List.filled_by(80, at => if at < 70 { for_first("{at / 10}") } else { for_second("7") })
+}
+
+// The first system gets all of a small group wrong, and all of a large one right.
+pub fn small_and_large() -> List<Answers> {
+  [Answers { name: "ann", first: "x x", second: "a b" }] + List.filled(9, for_first("bo"))
 }

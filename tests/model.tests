@@ -185,3 +185,17 @@ pub fn groups_of(names: [Text]) -> List<List<Int>> {
 
   groups
 }
+
+pub fn summed(tallies: [Tally]) -> Tally {
+  Tally {
+    matches: tallies.sum(tally => tally.matches),
+    substitutions: tallies.sum(tally => tally.substitutions),
+    omissions: tallies.sum(tally => tally.omissions),
+    extras: tallies.sum(tally => tally.extras),
+  }
+}
+
+// Each group's summed tally, in the order in which the names first appear.
+pub fn group_tallies(names: [Text], tallies: [Tally]) -> List<Tally> {
+  groups_of(names).map(positions => summed(positions.map(at => tallies[at])))
+}
