@@ -170,6 +170,7 @@ pub fn Comparison.verdict(self) -> Verdict {
 // All that a verdict rests on, and that a report opens with. Where there are groups, it's those
 // that a system is ahead on, and otherwise items.
 type Evidence {
+  groups: Size?,
   totals: Pair,
   resampling: Resampling,
   interval: Interval,
@@ -180,6 +181,7 @@ type Evidence {
 
 fn Comparison.evidence(self) -> Evidence {
   Evidence {
+    groups: none,
     totals: Pair { first: @first.counts, second: @second.counts },
     resampling: @resampling,
     interval: @interval,

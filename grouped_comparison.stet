@@ -82,6 +82,7 @@ pub fn GroupedComparison.verdict(self) -> Verdict { @evidence().verdict() }
 
 fn GroupedComparison.evidence(self) -> Evidence {
   Evidence {
+    groups: @groups.size,
     totals: Pair { first: @first.counts, second: @second.counts },
     resampling: @resampling,
     interval: @interval,

@@ -38,12 +38,38 @@ pub fn Comparison.report(
   )
 }
 
+// As `Comparison.report`, with a row for every group between the figures and the mistakes.
+pub fn GroupedComparison.report(
+  self,
+  first_name: Str = "A",
+  second_name: Str = "B",
+  listed: Size = 10,
+) -> Text {
+  (first, second) = (visible(first_name), visible(second_name))
+  headings: List<Text> = [
+    "Name",
+    "Items",
+    "{first} errors",
+    "{first} rate",
+    "{second} errors",
+    "{second} rate",
+    "Difference (points)",
+  ]
+
+  paragraphs(
+    [@evidence().conclusion(first, second), side_by_side(first, @first, second, @second)]
+      + group_table(headings, @groups.map(group => group.row()))
+      + @first.mistakes(listed, " by {first}")
+      + @second.mistakes(listed, " by {second}")
+  )
+}
+
 fn Evidence.conclusion(self, first_name: Str, second_name: Str) -> Text {
   """
     {@headline(first_name, second_name)}
     Error rate of {first_name} minus {second_name}: {hundredths(@totals.difference())} points
     {@resampling.confidence}% interval: {hundredths(@interval.low)} to {hundredths(@interval.high)}
-    Resampled {@resampling.draws} times, with seed {@resampling.seed}
+    Resampled {@resampling.draws} times{@over_groups()}, with seed {@resampling.seed}
     """
 }
 
@@ -58,15 +84,23 @@ fn Evidence.headline(self, first_name: Str, second_name: Str) -> Text {
   match @verdict() {
     :first_wins | :second_wins => "{leader} reliably beats {other}."
     :too_close => {
-      // `with_noun` would add commas, which the report's other figures don't have.
-      noun = if lead.errors == 1 { "error" } else { "errors" }
-      "No winner: {leader} made {lead.errors} {noun} and {other} made {lead.other_errors}, "
-        + "which doesn't confirm {leader}'s lower rate."
+      errors = counted(lead.errors, "error")
+      "No winner: {leader} made {errors} and {other} made {lead.other_errors}, "
+        + "which{@over_groups()} doesn't confirm {leader}'s lower rate."
     }
-    :too_few_items =>
-      "No winner: {leader} made fewer errors on {lead.ahead.with_noun("item", "items")}, "
+    :too_few_items => {
+      ahead = counted(lead.ahead, if @groups is none { "item" } else { "group" })
+      "No winner: {leader} made fewer errors on {ahead}, "
         + "and at least {items_needed(@resampling.confidence)} are needed."
+    }
   }
+}
+
+fn Evidence.over_groups(self) -> Text { " over {counted(@groups else return "", "group")}" }
+
+// `with_noun` would add commas, which the report's other figures don't have.
+fn counted(count: Int, noun: Str) -> Text {
+  if count == 1 { "1 {noun}" } else { "{count} {noun}s" }
 }
 
 // The labels for the rows of `Grade.column`.
@@ -130,6 +164,18 @@ fn GradedGroup.row(self) -> List<Text> {
     "{counts.omissions}",
     "{counts.extras}",
     percent(@grade.error_rate()),
+  ]
+}
+
+fn ComparedGroup.row(self) -> List<Text> {
+  [
+    quoted(@name),
+    "{@positions.size}",
+    "{@first.counts.errors()}",
+    percent(@first.error_rate()),
+    "{@second.counts.errors()}",
+    percent(@second.error_rate()),
+    hundredths(@difference()),
   ]
 }
 

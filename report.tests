@@ -1,4 +1,6 @@
-import ./tests/helpers { graded, graded_by_group, speakers }
+import ./tests/helpers {
+  compared_by_group, dealt_into, for_first, graded, graded_by_group, speakers,
+}
 
 test "a grade's report has its figures and its commonest mistakes" {
   result = graded([("two (big) cats sat", "to cats sat"), ("the two of us", "to of as um")])
@@ -299,13 +301,108 @@ test "an empty collection's grade has no table of groups" {
   expect graded_by_group([]).report() == graded([]).report()
 }
 
-test "a group's name is quoted and escaped in a grade's report" {
-  expect graded_by_group([("a\"b\u{200f}", "a", "a")]).report().contains(`  "a\"b\u{200f}"  `)
+test "a group's name is quoted and escaped in either report" {
+  (name, shown) = ("a\"b\u{200f}", `  "a\"b\u{200f}"  `)
+  expect graded_by_group([(name, "a", "a")]).report().contains(shown)
+  expect compared_by_group([for_first(name)]).report().contains(shown)
 }
 
 test "each group's name can be seen, and read back exactly" (marks: List<Mark>) {
   name = text_of(marks)
   lines = graded_by_group([(name, "a", "a")]).report().lines()
-  expect lines.flat_map(line => tokens_in(line)) == [name]
+    + compared_by_group([for_first(name)], Resampling { draws: 200 }).report(listed: 0).lines()
+  expect lines.flat_map(line => tokens_in(line)) == [name, name]
+  expect lines.all(line => can_be_seen(line))
+}
+
+test "a comparison's opening lines count its groups" {
+  (groups, headline, counted_groups) = each(
+    (6, "A reliably beats B.", "6 groups"),
+    (5, "No winner: A made fewer errors on 5 groups, and at least 6 are needed.", "5 groups"),
+    (1, "No winner: A made fewer errors on 1 group, and at least 6 are needed.", "1 group"),
+  )
+
+  lines = compared_by_group(dealt_into(groups)).report().lines()
+  expect lines[0] == headline
+  expect lines[3] == "Resampled 10000 times over {counted_groups}, with seed 0"
+}
+
+test "where the groups don't confirm a lower rate, the report says how many there are" {
+  expect compared_by_group(helpers.seven_groups_to_one()).report().lines()[0]
+    == "No winner: A made 10 errors and B made 70, "
+      + "which over 8 groups doesn't confirm A's lower rate."
+}
+
+test "tied groups are counted too, and a large number has no commas" {
+  tied =
+    List.filled_by(992, at => helpers.Answers { name: "tie {at}", first: "a b", second: "a b" })
+  result = compared_by_group(helpers.seven_groups_to_one() + tied, Resampling {
+    confidence: 93,
+    draws: 2000,
+  })
+
+  lines = result.report().lines()
+  expect lines[0]
+    == "No winner: A made 10 errors and B made 70, "
+      + "which over 1000 groups doesn't confirm A's lower rate."
+  expect lines[3] == "Resampled 2000 times over 1000 groups, with seed 0"
+}
+
+test "a comparison's groups are all listed, between its figures and its mistakes" {
+  result = compared_by_group(helpers.small_and_large())
+  without_mistakes = """
+    No winner: resampling shows no reliable difference.
+    Error rate of old minus new: -35.00 points
+    95% interval: -50.00 to 100.00
+    Resampled 10000 times over 2 groups, with seed 0
+
+                                 old     new
+    Items                         10      10
+    Reading length                20      20
+    Matches                       18      11
+    Substitutions                  2       9
+    Omissions                      0       0
+    Extras                         0       0
+    Error rate                10.00%  45.00%
+    Shared 1-token fragments      18      11
+      precision               90.00%  55.00%
+      recall                  90.00%  55.00%
+    Shared 2-token fragments       9       1
+      precision               90.00%  10.00%
+      recall                  90.00%  10.00%
+    Shared 3-token fragments       0       0
+      precision                  n/a     n/a
+      recall                     n/a     n/a
+    Shared 4-token fragments       0       0
+      precision                  n/a     n/a
+      recall                     n/a     n/a
+
+    Groups
+      Name   Items  old errors  old rate  new errors  new rate  Difference (points)
+      "bo"       9           0     0.00%           9    50.00%               -50.00
+      "ann"      1           2   100.00%           0     0.00%               100.00
+    """
+
+  expect result.report("old", "new", listed: 0) == without_mistakes
+  expect result.report("old", "new", listed: 1) == """
+    {without_mistakes}
+
+    Commonest confusions by old
+      1  "a" -> "x"
+
+    Commonest confusions by new
+      9  "b" -> "x"
+    """
+}
+
+test "an empty collection's comparison has no table of groups" {
+  expect compared_by_group([]).report()
+    == compare([], [], []).report().replace("10000 times", "10000 times over 0 groups")
+}
+
+test "a system's name is just as harmless in a table of groups" (name: List<Mark>) {
+  result = compared_by_group([for_first("bo")], Resampling { draws: 200 })
+  lines = result.report(text_of(name), text_of(name)).lines()
+  expect lines.size == result.report().lines().size
   expect lines.all(line => can_be_seen(line))
 }
