@@ -50,7 +50,28 @@ fn check_large_collection() {
   }
 }
 
+fn check_large_groups(groups: Size) {
+  items = List.filled_by(20_000, number => item(number, 2))
+  comparison = scoring.compare_by_group(
+    items.map(each => each.reference),
+    items.map(each => each.perfect),
+    items.map(each => each.flawed),
+    List.filled_by(20_000, number => "speaker {number % groups}"),
+  )
+
+  report = comparison.report()
+  is_right = comparison.first_groups_ahead == groups
+    and comparison.groups.all(group => group.second.counts == flawed_counts(40_000 / groups))
+    and report.starts_with("A reliably beats B.")
+    and report.count("\"speaker ") == groups
+  if not is_right {
+    panic("{groups} groups have the wrong report:\n{report.first_bytes(2000)}")
+  }
+}
+
 fn main() {
   check_long_item()
   check_large_collection()
+  check_large_groups(20)
+  check_large_groups(20_000)
 }
