@@ -6,7 +6,7 @@ part of scoring
 // The items that have one name. `positions` are in order, and the grades are of those items alone.
 pub type ComparedGroup {
   pub readonly name: Text,
-  pub readonly positions: List<Size>,
+  pub readonly positions: List<Int>,
   pub readonly first: Grade,
   pub readonly second: Grade,
 }

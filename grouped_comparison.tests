@@ -145,8 +145,7 @@ test "a comparison by group is the model's, at any settings" (
   expect result.second_groups_ahead == errors.count(group => group.1 < group.0)
   expect F64(result.luck.as_far) / F64(result.luck.outcomes) == model.chance_of_gap(errors)
 
-  expect result.groups.map(group => group.positions.map(at => Int(at))).sorted()
-    == model.groups_of(names)
+  expect result.groups.map(group => group.positions).sorted() == model.groups_of(names)
   for group in result.groups {
     own = group.positions.map(at => references[at])
     expect group.name == names[group.positions[0]]

@@ -58,8 +58,7 @@ test "each of the model's groups is graded as if alone, and is in its place" (
   outputs = items.map(item => spell(item.2))
   result = grade_by_group(references, outputs, names)
   expect result.overall == grade(references, outputs)
-  expect result.groups.map(group => group.positions.map(at => Int(at))).sorted()
-    == model.groups_of(names)
+  expect result.groups.map(group => group.positions).sorted() == model.groups_of(names)
 
   for group in result.groups {
     expect group.name == names[group.positions[0]]

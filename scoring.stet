@@ -11,7 +11,7 @@ pub module
 part reference, notation, counts, alignment, search, grade, overlap, resampling, luck, comparison
 part groups, grouped_comparison, report, wording
 part proofs/reference, proofs/builder, proofs/scan, proofs/layout, proofs/grammar, proofs/search
-part proofs/resampling
+part proofs/resampling, proofs/groups
 
 import random
 import unicode
