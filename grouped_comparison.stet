@@ -40,6 +40,42 @@ pub type GroupedComparison {
   // The chance that swapping whole groups would put the totals of errors so far apart.
   pub readonly luck: Luck,
 }
+  // Every item is in exactly one group, and the groups' counts add up to the collection's.
+  claim every at in 0..@first.alignments.size {
+    @groups.count(group => group.positions.has(at)) == 1
+  }
+
+  claim @first.counts.is_sum_of(@groups.map(group => group.first.counts))
+  claim @second.counts.is_sum_of(@groups.map(group => group.second.counts))
+
+  // The counts of items still count items.
+  claim @first_ahead == items_ahead(@first, @second)
+  claim @second_ahead == items_ahead(@second, @first)
+  claim @differing_items == @first_ahead + @second_ahead
+
+  // All that a verdict rests on comes from whole groups.
+  claim @first_groups_ahead
+    == @groups.count(group => errors_of(group.first.counts) < errors_of(group.second.counts))
+  claim @second_groups_ahead
+    == @groups.count(group => errors_of(group.second.counts) < errors_of(group.first.counts))
+  claim any drawn: List<Pair> { are_drawn(drawn, @groups, @resampling, @interval, @luck) }
+
+// The interval comes from drawing these pairs, and the chance from swapping them. They're the
+// groups' summed counts, each once, in some order.
+spec fn are_drawn(
+  pairs: [Pair],
+  groups: [ComparedGroup],
+  resampling: Resampling,
+  interval: Interval,
+  luck: Luck,
+) -> Bool {
+  is_permutation(pairs, groups.map(group => Pair {
+    first: group.first.counts,
+    second: group.second.counts,
+  }))
+    and interval.is_bootstrap_of(pairs, resampling)
+    and luck.is_of(gaps_of(pairs), resampling)
+}
 
 // Grades two systems' outputs, and resamples whole groups to see how far their rates could differ.
 // `names` has the name of each item's group.
@@ -50,35 +86,122 @@ pub fn compare_by_group(
   names: [Text],
   resampling: Resampling = Resampling {},
 ) -> GroupedComparison fails SizeMismatch | GroupMismatch {
+  claim if first_outputs.size != references.size or second_outputs.size != references.size {
+    fails SizeMismatch
+  } else if names.size != references.size {
+    fails GroupMismatch
+  } else {
+    succeeds and result.resampling == resampling
+  }
+
+  // Naming groups changes nothing of the collection's grades.
+  claim if succeeds {
+    result.first == grade(references, first_outputs)
+      and result.second == grade(references, second_outputs)
+  }
+
+  // Each name has one group, which has just the items of that name.
+  claim if succeeds {
+    every name in names { result.groups.count(group => group.name == name) == 1 }
+  }
+
+  claim if succeeds {
+    every group in result.groups {
+      are_all_named(group.positions, group.name, names)
+        and group.first.is_part_of(result.first, group.positions)
+        and group.second.is_part_of(result.second, group.positions)
+    }
+  }
+
   first = grade(references, first_outputs)
   second = grade(references, second_outputs)
-  groups = positions_by_name(names, references.size).map((name, positions) => {
+  by_name = positions_by_name(names, references.size)
+  groups = by_name.map((name, positions) => {
     ComparedGroup { name, positions, first: first.only(positions), second: second.only(positions) }
   })
 
+  proof each_item_has_one_group(by_name, names)
+  prove every at in 0..names.size { groups.count(group => group.positions.has(at)) == 1 }
+  prove every name in names { groups.count(group => group.name == name) == 1 }
+  proof parts_add_up(first, groups.map(group => group.first), by_name, names)
+  proof parts_add_up(second, groups.map(group => group.second), by_name, names)
+
   // These are taken before the groups are sorted, or renaming one could change the draws.
   pairs = groups.map(group => group.pair())
+  (interval, luck) = (resampled_interval(pairs, resampling), luck_of(pairs, resampling))
+  spec unsorted = groups
+  listed = groups.sorted_by(group => (group.difference(), group.name[..]))
+  proof order_changes_no_total(listed, unsorted, first, second)
+  prove every at in 0..names.size { listed.count(group => group.positions.has(at)) == 1 }
+  prove are_drawn(pairs, listed, resampling, interval, luck)
+
   items = item_pairs(first, second)
+  (first_groups_ahead, second_groups_ahead) = groups_ahead(listed)
   GroupedComparison {
     first,
     second,
-    groups: groups.sorted_by(group => (group.difference(), group.name[..])),
+    groups: listed,
     resampling,
-    interval: resampled_interval(pairs, resampling),
+    interval,
     first_ahead: items.count(item => item.first.errors() < item.second.errors()),
     second_ahead: items.count(item => item.second.errors() < item.first.errors()),
     differing_items: items.count(item => item.first.errors() != item.second.errors()),
-    first_groups_ahead: pairs.count(pair => pair.first.errors() < pair.second.errors()),
-    second_groups_ahead: pairs.count(pair => pair.second.errors() < pair.first.errors()),
-    luck: luck_of(pairs, resampling),
+    first_groups_ahead,
+    second_groups_ahead,
+    luck,
   }
+}
+
+// The numbers of groups on which the first system made fewer errors, and on which the second did.
+fn groups_ahead(groups: [ComparedGroup]) -> (Size, Size) {
+  claim result.0
+    == groups.count(group => errors_of(group.first.counts) < errors_of(group.second.counts))
+  claim result.1
+    == groups.count(group => errors_of(group.second.counts) < errors_of(group.first.counts))
+
+  (
+    groups.count(group => group.first.counts.errors() < group.second.counts.errors()),
+    groups.count(group => group.second.counts.errors() < group.first.counts.errors()),
+  )
 }
 
 // The first system's error rate minus the second's, on the collection itself.
 pub fn GroupedComparison.difference(self) -> F64 { @first.error_rate() - @second.error_rate() }
 
 // As `Comparison.verdict`, with groups in place of items. A lead on too few is `too_few_items`.
-pub fn GroupedComparison.verdict(self) -> Verdict { @evidence().verdict() }
+pub fn GroupedComparison.verdict(self) -> Verdict {
+  spec first_errors = errors_of(@first.counts)
+  spec second_errors = errors_of(@second.counts)
+  spec first_leads = @interval.high < 0.0 and @first.error_rate() < @second.error_rate()
+  spec second_leads = @interval.low > 0.0 and @second.error_rate() < @first.error_rate()
+  spec first_has_enough = rules_out_luck(@first_groups_ahead, @resampling.confidence)
+  spec second_has_enough = rules_out_luck(@second_groups_ahead, @resampling.confidence)
+  spec is_unlikely = 100 * @luck.as_far <= @luck.outcomes * (100 - @resampling.confidence)
+
+  claim (result is :first_wins)
+    == (first_leads and first_has_enough and first_errors < second_errors and is_unlikely)
+  claim (result is :second_wins)
+    == (second_leads and second_has_enough and second_errors < first_errors and is_unlikely)
+  claim (result is :too_few_items)
+    == ((first_leads and not first_has_enough) or (second_leads and not second_has_enough))
+
+  // One speaker never decides, and nor do five at 95%, however much they said.
+  claim if result is :first_wins | :second_wins {
+    @groups.size >= if @resampling.confidence >= 95 { 6 } else { 2 }
+  }
+
+  // Nor does a system win if swapping whole groups would often give as wide a gap in errors. With
+  // more groups that differ, that's only estimated.
+  claim if result is :first_wins | :second_wins {
+    every drawn: List<Pair> {
+      if are_drawn(drawn, @groups, @resampling, @interval, @luck) and gaps_of(drawn).size <= 16 {
+        are_beyond_luck(gaps_of(drawn), @resampling.confidence)
+      }
+    }
+  }
+
+  @evidence().verdict()
+}
 
 fn GroupedComparison.evidence(self) -> Evidence {
   Evidence {

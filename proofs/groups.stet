@@ -66,3 +66,16 @@ proof fn steps_add_up_by_group(
   prove parts.map(grade => grade.alignments.sum(item => item.steps.count(is_counted)))
     == entries.map(entry => entry.value.sum(at => counts.get(at) else 0))
 }
+
+proof fn order_changes_no_total(
+  listed: [ComparedGroup],
+  groups: [ComparedGroup],
+  first: Grade,
+  second: Grade,
+) {
+  require is_permutation(listed, groups)
+  require first.counts.is_sum_of(groups.map(group => group.first).map(grade => grade.counts))
+  require second.counts.is_sum_of(groups.map(group => group.second).map(grade => grade.counts))
+  claim first.counts.is_sum_of(listed.map(group => group.first.counts))
+  claim second.counts.is_sum_of(listed.map(group => group.second.counts))
+}
