@@ -1,6 +1,6 @@
 # scoring
 
-A Stet package that grades transcribed or recognized text against references with optional and alternative wording. It gives error rates, fragment overlap and the commonest confusions, and says whether one system reliably beats another.
+A Stet package that grades transcribed or recognized text against references with optional and alternative wording. It gives error rates, fragment overlap and the commonest confusions, and says whether one system reliably beats another, across items or across groups such as speakers.
 
 Add it to your project with `stet add PATH/TO/THIS/FOLDER local/scoring`, and then:
 
@@ -57,11 +57,46 @@ Tokens are compared exactly. If case, punctuation or Unicode forms shouldn't cou
 - **The most favorable reading** gives the fewest errors. Ties go to the longest reading, and then to the most matches.
 - **The error rate** is substitutions, omissions and extras, over the length of the chosen readings. If that length is 0, it's taken as 1.
 - **A fragment** is a run of `size` tokens (an n-gram). An `Overlap` has the counts, `precision()`, `recall()` and `f_score()`.
-- **The interval** is a paired percentile bootstrap, over whole items, of the first rate minus the second. It takes the items to be independent. `compare` has a fourth argument, whose default is `scoring.Resampling { confidence: 95, draws: 10_000, seed: 0 }`.
+- **The interval** is a paired percentile bootstrap, over whole items, of the first rate minus the second. It takes the items to be independent, so if they aren't, [name their groups](#groups). `compare` has a fourth argument, whose default is `scoring.Resampling { confidence: 95, draws: 10_000, seed: 0 }`.
 - **A winner** has the lower rate and an interval that excludes 0. It also has to make fewer errors than the other on enough items, which is six at 95%. `first_ahead` and `second_ahead` count those items. And it has to make fewer errors in all, by a gap that's unlikely to be luck.
 - **Luck** is judged by a paired permutation test. Suppose that on each item a fair coin decided whether to swap the two systems' error counts. The chance that their totals would be at least as far apart, in either direction, is `luck.as_far` out of `luck.outcomes`. For a win, it can be no more than the risk that your confidence allows, which is 5% at 95. Where 16 or fewer items differ in errors, that chance is exact. With more it's estimated from your seed and number of draws, with the real totals counted as one more draw, so a close verdict can change with the seed.
 
 Aligning an item takes time, and a byte of memory, for each pair of a reference token and an output token. One item of 10,000 words takes about a second and 150 MB, so split a book into pages. Brackets that are nested thousands deep take several times that memory. Comparing two systems on 20,000 sentences takes about five seconds.
+
+## Groups
+
+Name each item's group whenever items share a source, such as one speaker's sentences or one document's lines. You then see which groups a system fails on, and get a verdict that you can trust. Such items tend to go the same way, and `compare` takes each as fresh evidence, so it can often name a winner between equally good systems.
+
+```stet
+import local/scoring { Reference }
+
+fn main() {
+  speakers: List<Text> = ["ann", "bo", "ann"]
+  references = ["(um) book a table", "on the left", "call me"].map(text => Reference.words(text))
+  ours = ["book a table", "on the lift", "call me"].map(text => scoring.words(text))
+  theirs = ["look a table", "on a lift", "all me"].map(text => scoring.words(text))
+
+  // The worst group comes first: "bo has 1 wrong", and then "ann has 0 wrong".
+  for group in scoring.grade_by_group(references, ours, speakers).groups {
+    Console.print("{group.name} has {group.grade.counts.errors()} wrong")
+  }
+
+  // No winner: ours made fewer errors on 2 groups, and at least 6 are needed.
+  comparison = scoring.compare_by_group(references, ours, theirs, speakers)
+  Console.print(comparison.report("ours", "theirs"))
+}
+```
+
+| Call | Gives |
+|-|-|
+| `scoring.grade_by_group(references, outputs, names)` | A `GroupedGrade`, with the collection's grade as `overall`, `groups` and `report()`. Each group has `name`, `positions` and `grade` |
+| `scoring.compare_by_group(references, first, second, names)` | A `GroupedComparison`, with all that a `Comparison` has, `groups`, `first_groups_ahead` and `second_groups_ahead`. Each group has `name`, `positions`, the grades `first` and `second`, and `difference()`. A fifth argument is the `Resampling` |
+
+- **A group** is the items that have exactly the same name, wherever they stand, and it's graded as if they were alone. There has to be a name for each reference, or the call fails with a `GroupMismatch`.
+- **The order** of a grade's groups is by error rate, highest first, and of a comparison's by difference, lowest first. Ties go by the names' bytes. Reports have a row for every group.
+- **The verdict** has whole groups in place of items. A draw picks groups and sums their counts, so a large group weighs more. The coin swaps a whole group's errors, and the chance is exact where 16 or fewer groups differ. A winner has to make fewer errors on enough groups, which is six at 95%, however many items they hold, or it's `too_few_items`. `first_ahead`, `second_ahead` and `differing_items` still count items. No winner is named within a group.
+
+Groups add little time, whether there are 20 or 20,000. Each keeps its own copy of its items' alignments.
 
 ## What's proved
 
@@ -76,11 +111,13 @@ For every call that returns:
 - **The interval.** `compare` makes as many draws as you ask for, from your seed. Each picks as many items as there are, the same ones for both systems, and takes the difference of the rates of their summed counts. The interval leaves out no more of those differences, at either end, than your confidence allows, and is the narrowest that does so.
 - **The winner.** A system wins exactly when the whole interval is on its side of a tie, its error rate is the lower one, it made fewer errors than the other both in all and on enough items, and `luck` is within the risk that your confidence allows. Enough is n items, where 2 / 2^n is within that risk.
 - **Luck.** Where 16 or fewer items differ in errors, `luck` is the exact chance, whatever the seed and draws. With more, it's out of your draws plus one, and is never 0. That it's then close to the true chance is only tested.
+- **Groups.** Every item is in exactly one group, which has just the items of that name, in order, with the alignments that they have in the collection. The groups' counts add up exactly to the collection's, whose grade is the same as without groups. A call fails only for a wrong number of outputs or, failing that, of names.
+- **The winner across groups.** The interval, the winner and luck are as above, with each group's summed counts in place of an item's, and each group taken once. So a system that's ahead on too few groups never wins. The order in which the groups are taken is only tested.
 
 ### Where the proofs stop
 
 - They don't say that a call returns. Indexes, overflow and the links in a reference's graph are checked at run time wherever they aren't proved.
-- They take Stet's word for what whitespace is, and for its generator's picks being fair. They show that the interval is the bootstrap's, and not that it holds the true difference 95% of the time. Tests count the false winners between equally good systems, on 10 to 50 items, with and without optional words.
+- They take Stet's word for what whitespace is, and for its generator's picks being fair. They show that the interval is the bootstrap's, and not that it holds the true difference 95% of the time. Tests count the false winners between equally good systems, on 10 to 50 items, with and without optional words, and on 20 speakers whose rates vary.
 - Rates are compared as floats, after rounding.
 
 ### What's only tested
@@ -90,5 +127,7 @@ For every call that returns:
 - The lists of mistakes and their order, against a plain count.
 - Which of two equally good alignments is shown, and that a missed choice of words is blamed on the first.
 - That long fragments take no more memory than short ones.
+- The order in which groups are listed, and the numbers and text of a `GroupMismatch`.
+- That renaming groups changes no interval, chance or verdict, and that with a group for each item those are as without groups.
 - Precision, recall, the F-score and `difference()`.
 - The reports' text, that each listed token can be read back exactly, and that the same inputs and seed give the same report.

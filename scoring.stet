@@ -4,7 +4,8 @@
 //     grade = scoring.grade(references, [scoring.words("a table for to")])
 //     Console.print(grade.report())
 //
-// `Reference.align` grades one output, `grade` a collection, and `compare` two systems.
+// `Reference.align` grades one output, `grade` a collection, and `compare` two systems. Where
+// items share a speaker or a document, use `grade_by_group` and `compare_by_group`.
 
 pub module
 
