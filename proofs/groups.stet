@@ -10,18 +10,10 @@ proof fn each_item_has_one_group(by_name: Map<Text, List<Int>>, names: [Text]) {
   }
 
   entries = by_name.entry_list()
-  prove every name in names { entries.count(entry => entry.key == name) == 1 } by {
-    key_is_unique(entries, name)
-  }
 
   prove every at in 0..names.size { entries.count(entry => entry.value.has(at)) == 1 } by {
     count_same(entries, entry => entry.value.has(at), entry => entry.key == names[at])
   }
-}
-
-proof fn key_is_unique(entries: [MapEntry<Text, List<Int>>], name: Text) {
-  require entries.all_distinct(entry => entry.key)
-  claim entries.count(entry => entry.key == name) <= 1
 }
 
 proof fn parts_add_up(whole: Grade, parts: [Grade], by_name: Map<Text, List<Int>>, names: [Text]) {
@@ -57,11 +49,6 @@ proof fn steps_add_up_by_group(
     by_name,
     at => counts.get(at) else 0,
   )
-  prove range_list(0, names.size).map(at => counts.get(at) else 0) == counts
-  prove every i, entry in entries {
-    parts[i].alignments.map(item => item.steps.count(is_counted))
-      == entry.value.map(at => counts.get(at) else 0)
-  }
 
   prove parts.map(grade => grade.alignments.sum(item => item.steps.count(is_counted)))
     == entries.map(entry => entry.value.sum(at => counts.get(at) else 0))
