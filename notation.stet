@@ -26,55 +26,61 @@ pub NotationError is Shown {
 // Reads a reference whose tokens are words, such as "(well) it [is not | isn't] late". Groups can
 // be nested, an alternative can be empty, and a backslash makes any of ( ) [ ] | \ literal. Where a
 // bar has whitespace directly on both sides, that whitespace is layout, and belongs to no reading.
-pub fn Reference.words(text: Str) -> Reference fails NotationError {
+pub fn Reference.words(text: Str, ignoring: Ignoring = Ignoring {}) -> Reference
+    fails NotationError {
   // Valid text that splits no word is accepted, and has just the readings that were written.
   claim every phrase: Phrase {
     if phrase.is_written_as(text) {
-      if succeeds { result.has_wordings(phrase.wordings(), :word) } else { phrase.splits_word() }
+      if succeeds {
+        result.has_wordings(phrase.wordings(), :word, ignoring)
+      } else {
+        phrase.splits_word()
+      }
     }
   } by {
     whole_phrase_is_expanded(phrase, :word)
   }
 
-  parse(text, :word)
+  parse(text, :word, ignoring)
 }
 
 // Reads a reference whose tokens are characters, in the same notation. Here a bracket may split a
 // word, as in "colo(u)r". Each reading is split as `characters` splits an output, so "a (b) c" has
 // one space if the b is left out.
-pub fn Reference.characters(text: Str) -> Reference fails NotationError {
+pub fn Reference.characters(text: Str, ignoring: Ignoring = Ignoring {}) -> Reference
+    fails NotationError {
   // Valid text is accepted, and has just the readings that were written.
   claim every phrase: Phrase {
     if phrase.is_written_as(text) {
-      succeeds and result.has_wordings(phrase.wordings(), :character)
+      succeeds and result.has_wordings(phrase.wordings(), :character, ignoring)
     }
   } by {
     whole_phrase_is_expanded(phrase, :character)
   }
 
-  parse(text, :character)
+  parse(text, :character, ignoring)
 }
 
 type Unit = word | character
 
-fn parse(text: Str, unit: Unit) -> Reference fails NotationError {
+fn parse(text: Str, unit: Unit, ignoring: Ignoring = Ignoring {}) -> Reference fails NotationError {
   spec end = Cursor.start(unit).after_all(without_layout(chars_of(text)))
 
   claim succeeds == (end.state.is_accepted() and not end.is_escaped)
-  claim if succeeds { result.has_wordings(end.state.wordings, unit) }
+  claim if succeeds { result.has_wordings(end.state.wordings, unit, ignoring) }
 
-  build(scan(text, proof_only(unit)), unit)
+  build(scan(text, proof_only(unit)), unit, ignoring)
 }
 
-fn build(pieces: [(Size, Piece)], unit: Unit) -> Reference fails NotationError {
+fn build(pieces: [(Size, Piece)], unit: Unit, ignoring: Ignoring) -> Reference fails NotationError {
   spec whole = expand_pieces(pieces, unit)
 
   proved require every entry in pieces { entry.1.is_valid() }
   claim succeeds == whole.is_accepted()
-  claim if succeeds { result.has_wordings(whole.wordings, unit) }
+  claim if succeeds { result.has_wordings(whole.wordings, unit, ignoring) }
 
   proof a_refusal_stands(pieces, unit)
-  var builder = Builder {}
+  var builder = Builder { ignoring }
   for done, (at, piece) in pieces {
     // The graph so far has the readings of the text so far.
     invariant builder.stands_for(expand_pieces(pieces[..done], unit))
@@ -209,6 +215,7 @@ type Group { bracket: Bracket, at: Size, entry: Ends, finished: Ends? = none }
 
 // Open groups are kept in a list, so that no depth of nesting can overflow the stack.
 type Builder {
+  ignoring: Ignoring,
   nodes: List<Node> = [:start],
   ends: Ends = Ends { empty: 0 },
   groups: List<Group> = [],
@@ -247,7 +254,7 @@ fn Builder.add_piece(edit self, piece: Piece, at: Size, unit: Unit, state: Proof
 
 fn Builder.add_word(edit self, word: Str, at: Size) fails NotationError {
   if @ends.touching is not none { fail NotationError { fault: :split_word, at } }
-  @add_token(word)
+  @add_token(if @ignoring.is_nothing() { Text(word) } else { @ignoring.text_left(word) })
 }
 
 fn Builder.add_characters(edit self, letters: Str, state: ProofOnly<Expansion>) {
@@ -269,7 +276,7 @@ fn Builder.add_characters(edit self, letters: Str, state: ProofOnly<Expansion>) 
 // A space only becomes a token here, once it's known to stand between two characters.
 fn Builder.add_character(edit self, char: Char) {
   if @ends.spaced is some(spaced) { @ends.spaced = @add(:token(spaced, " ")) }
-  @add_token("{char}")
+  @add_token("{@ignoring.fold(char)}")
 }
 
 // Adds a token to the end of every reading.

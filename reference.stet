@@ -61,7 +61,13 @@ pub fn Reference.exact(tokens: [Text]) -> Reference {
 }
 
 // Splits an output at whitespace, to grade it against a reference from `Reference.words`.
-pub fn words(text: Str) -> List<Text> {
+pub fn words(text: Str, ignoring: Ignoring = Ignoring {}) -> List<Text> {
+  claim result == tokens_of(ignoring.chars_left(chars_of(text)), :word)
+
+  if ignoring.is_nothing() { word_tokens(text) } else { word_tokens(ignoring.text_left(text)) }
+}
+
+fn word_tokens(text: Str) -> List<Text> {
   claim result == tokens_of(chars_of(text), :word)
 
   // `unicode.words` splits in the same way, but has no claim that says so.
@@ -88,7 +94,14 @@ pub fn words(text: Str) -> List<Text> {
 
 // Splits an output into Unicode code points, to grade it against a reference from
 // `Reference.characters`. Whitespace between two words is one space, and at the ends it's dropped.
-pub fn characters(text: Str) -> List<Text> {
+pub fn characters(text: Str, ignoring: Ignoring = Ignoring {}) -> List<Text> {
+  claim result == tokens_of(ignoring.chars_left(chars_of(text)), :character)
+
+  if ignoring.is_nothing() { return character_tokens(text) }
+  character_tokens(ignoring.text_left(text))
+}
+
+fn character_tokens(text: Str) -> List<Text> {
   claim result == tokens_of(chars_of(text), :character)
 
   var tokens = List<Text>(), is_in_word = false

@@ -9,8 +9,8 @@
 
 pub module
 
-part reference, notation, counts, alignment, search, grade, overlap, resampling, luck, comparison
-part groups, grouped_comparison, report, wording
+part reference, notation, ignoring, counts, alignment, search, grade, overlap, resampling, luck
+part comparison, groups, grouped_comparison, report, wording
 part proofs/reference, proofs/builder, proofs/scan, proofs/layout, proofs/grammar, proofs/search
 part proofs/resampling, proofs/groups
 

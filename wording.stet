@@ -146,12 +146,16 @@ spec fn can_touch(starts: [[Char]], ends: [[Char]]) -> Bool {
     and ends.any(wording => starts_with_letter(wording))
 }
 
-// The reference permits the tokens of each of these wordings, and nothing else.
-spec fn Reference.has_wordings(self, wordings: [[Char]], unit: Unit) -> Bool {
+// The reference permits the tokens that are left of each of these wordings, and nothing else.
+spec fn Reference.has_wordings(self, wordings: [[Char]], unit: Unit, ignoring: Ignoring) -> Bool {
   every tokens: List<Text> {
-    @permits(tokens) == any wording in wordings { tokens_of(wording, unit) == tokens }
+    @permits(tokens)
+      == any wording in wordings { tokens_of(ignoring.chars_left(wording), unit) == tokens }
   }
 }
+
+// A wording without what's ignored.
+spec fn Ignoring.chars_left(self, wording: [Char]) -> [Char] { wording.map(char => @fold(char)) }
 
 // By words, a token is a run of letters, where a letter is anything but whitespace. By characters,
 // each letter is a token, and so is the whitespace between two of them, as one space.
