@@ -1,4 +1,6 @@
 const only_case = Ignoring { case: true }
+const only_punctuation = Ignoring { punctuation: true }
+const both = Ignoring { case: true, punctuation: true }
 
 fn by_words(reference: Str, output: Str, ignoring: Ignoring) -> Grade {
   grade([Reference.words(reference, ignoring)], [words(output, ignoring)])
@@ -14,7 +16,7 @@ test "case is ignored in references and outputs alike" {
 }
 
 test "each character is folded to one, and accents still count" {
-  result = by_words("ÉCOLE ΟΔΟΣ Straße", "école οδος STRASSE", only_case)
+  result = by_words("ÉCOLE ΟΔΟΣ Straße", "école οδος STRASSE", each(only_case, both))
   expect result.counts == Counts { matches: 2, substitutions: 1 }
   expect result.confusions() == [Confusion { expected: "straße", produced: "strasse", count: 1 }]
   expect by_words("École", "ecole", only_case).counts == Counts { substitutions: 1 }
@@ -24,8 +26,9 @@ test "each character is folded to one, and accents still count" {
 }
 
 test "a reference from the caller's own tokens stays exact" {
-  expect Reference.exact(["Hi,"]).align(words("Hi,", only_case)).steps
-    == [:substituted("Hi,", "hi,")]
+  reference = Reference.exact(["Hi,"])
+  expect reference.align(words("Hi,", only_case)).steps == [:substituted("Hi,", "hi,")]
+  expect reference.align(words("Hi,", both)).steps == [:substituted("Hi,", "hi")]
 }
 
 test "the functions that can ignore things can still be passed and stored by name" {
@@ -33,4 +36,96 @@ test "the functions that can ignore things can still be passed and stored by nam
   splitters: List<fn(Str) -> List<Text>> = [words, characters]
   expect splitters.map(split => split(texts[0]).size) == [2, 9]
   expect grade(texts.map(Reference.words), texts.map(words)).counts == Counts { matches: 2 }
+}
+
+const booking = "(um) hello i would like a table for [two | 2] please"
+const punctuated = "Hello, I would like a table for 2, please."
+
+test "case and punctuation can each be ignored, or both, or neither" {
+  (ignoring, errors) = each((both, 0), (only_case, 3), (only_punctuation, 2), (Ignoring {}, 4))
+  counts = by_words(booking, punctuated, ignoring).counts
+  expect counts.errors() == errors and counts.length() == 9
+}
+
+test "punctuation inside a word stays" {
+  reference = "“Well,” she said — (Uh,) [It's | it is] 3.5%."
+  result = by_words(reference, "well she said its 35%", both)
+  expect result.alignments[0].reading() == ["well", "she", "said", "it's", "3.5%"]
+  expect result.counts == Counts { matches: 3, substitutions: 2 }
+  expect result.confusions() == [
+    Confusion { expected: "3.5%", produced: "35%", count: 1 },
+    Confusion { expected: "it's", produced: "its", count: 1 },
+  ]
+}
+
+test "symbols, and the marks that can be said aloud, still count" {
+  expect by_words("-5 & C# $3", "5 c 3", both).counts == Counts { substitutions: 3, omissions: 1 }
+  expect words("(@a) -- .5 ％ ‐b a_b_", both) == ["@a", "--", "5", "b", "a_b"]
+}
+
+test "punctuation is category P, but for five characters" {
+  ranges = unicode.category_ranges("P") else panic("P is a category")
+  var expected = List<Int>(), dropped = List<Int>()
+  for range in ranges.chunks(2) {
+    for code in range[0]..=range[1] { expected.push(code) }
+  }
+
+  for code in 0..=0x10ffff {
+    char = Char.of(u32(code)) else continue
+    if only_punctuation.text_left("{char}").is_empty() { dropped.push(code) }
+  }
+
+  expect dropped == expected.filter(code => code is not 0x23 | 0x25 | 0x26 | 0x40 | 0x2d)
+}
+
+test "a word of nothing but punctuation disappears" {
+  expect by_words("... !", "?", both).counts == Counts {}
+  expect by_words("... !", "Hi!", both).alignments[0].steps == [:extra("hi")]
+}
+
+test "an escaped mark is a character like any other" {
+  expect by_words(`\(Laughs\) (yes)`, "laughs", both).counts == Counts { matches: 1 }
+  expect by_words(`\(Laughs\) (yes)`, "", both).alignments[0].steps == [:omitted("laughs")]
+  expect by_words(`\\\[a\]\| \\`, "", both).alignments[0].steps == [:omitted("a]|")]
+}
+
+test "by characters, there's one space between the words that remain, and none at the ends" {
+  result = by_characters("Oh , the gr[e | a]y cat!", "oh the GRAY cat ...", both)
+  expect result.counts == Counts { matches: 15 }
+  expect result.alignments[0].reading().join("") == "oh the gray cat"
+  expect characters("… a , b !", both) == ["a", " ", "b"]
+}
+
+test "by characters, punctuation inside a word stays" {
+  result = by_characters("It's.", "its", both)
+  expect result.counts == Counts { matches: 3, omissions: 1 }
+  expect result.omitted_tokens() == [TokenCount { token: "'", count: 1 }]
+}
+
+test "by characters, a word's edges are those of each reading" {
+  (reference, permitted, wrong) = each(
+    ("a.(b)", ["a", "a.b"], "ab"),
+    ("(a).b", ["b", "a.b"], "ab"),
+    ("a[.|!]'[b| c]", ["a.'b", "a c"], "a'b"),
+  )
+
+  for output in permitted {
+    expect by_characters(reference, output, both).counts.errors() == 0
+  }
+
+  expect by_characters(reference, wrong, both).counts.errors() == 1
+}
+
+test "a reference is refused in the same way, whatever is ignored" {
+  ignoring = each(both, only_case, only_punctuation, Ignoring {})
+  expect Reference.words("Hi, [two | 2],", ignoring) fails NotationError {
+    fault: :split_word,
+    at: 13,
+  }
+
+  expect Reference.words(",(a)", ignoring) fails NotationError { fault: :split_word, at: 2 }
+  expect parse("Hi, (There", each(Unit.all), ignoring) fails NotationError {
+    fault: :unclosed,
+    at: 4,
+  }
 }

@@ -208,6 +208,10 @@ type Ends {
   empty: Size? = none,     // Those with no token yet.
   touching: Size? = none,  // Those with no space since their last token.
   spaced: Size? = none,    // The rest.
+
+  // The touching ones as they are if their word goes on. Where punctuation is ignored, they then
+  // keep what they'd lose if it ended here, as "a.(b)" permits "a" and "a.b".
+  continued: Size? = none,
 }
 
 // A bracket that's open. `finished` has the ends of the alternatives that a bar has closed.
@@ -254,7 +258,14 @@ fn Builder.add_piece(edit self, piece: Piece, at: Size, unit: Unit, state: Proof
 
 fn Builder.add_word(edit self, word: Str, at: Size) fails NotationError {
   if @ends.touching is not none { fail NotationError { fault: :split_word, at } }
-  @add_token(if @ignoring.is_nothing() { Text(word) } else { @ignoring.text_left(word) })
+  token = if @ignoring.is_nothing() { Text(word) } else { @ignoring.text_left(word) }
+  if token.is_empty() {
+    // The word disappears, but another still can't touch it.
+    end = @join_all(@ends)
+    @ends = Ends { touching: end, continued: end }
+  } else {
+    @add_token(token)
+  }
 }
 
 fn Builder.add_characters(edit self, letters: Str, state: ProofOnly<Expansion>) {
@@ -274,9 +285,16 @@ fn Builder.add_characters(edit self, letters: Str, state: ProofOnly<Expansion>) 
 }
 
 // A space only becomes a token here, once it's known to stand between two characters.
-fn Builder.add_character(edit self, char: Char) {
+fn Builder.add_character(edit self, written: Char) {
+  char = @ignoring.fold(written)
+  if @ignoring.trims(char) {
+    if @ends.continued is some(from) { @ends.continued = @add(:token(from, "{char}")) }
+    return
+  }
+
   if @ends.spaced is some(spaced) { @ends.spaced = @add(:token(spaced, " ")) }
-  @add_token("{@ignoring.fold(char)}")
+  @ends.touching = @ends.continued
+  @add_token("{char}")
 }
 
 // Adds a token to the end of every reading.
@@ -291,7 +309,8 @@ fn Builder.add_token(edit self, take token: Text) {
   }
 
   from = @join_all(@ends)
-  @ends = Ends { touching: @add(:token(from, token)) }
+  end = @add(:token(from, token))
+  @ends = Ends { touching: end, continued: end }
 }
 
 fn Builder.add_space(edit self) {
@@ -334,11 +353,14 @@ fn Builder.merge(edit self, a: Ends, b: Ends) -> Ends {
     is_merge(old @nodes, a, b, @nodes, result)
   }
 
-  Ends {
-    empty: @join(a.empty, b.empty),
-    touching: @join(a.touching, b.touching),
-    spaced: @join(a.spaced, b.spaced),
-  }
+  empty = @join(a.empty, b.empty)
+  touching = @join(a.touching, b.touching)
+  spaced = @join(a.spaced, b.spaced)
+
+  // Each node costs the search a row, so the same two aren't joined again.
+  is_same = a.continued == a.touching and b.continued == b.touching
+  continued = if is_same { touching } else { @join(a.continued, b.continued) }
+  Ends { empty, touching, spaced, continued }
 }
 
 fn Builder.join_all(edit self, ends: Ends) -> Size {

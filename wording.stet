@@ -154,8 +154,27 @@ spec fn Reference.has_wordings(self, wordings: [[Char]], unit: Unit, ignoring: I
   }
 }
 
-// A wording without what's ignored.
-spec fn Ignoring.chars_left(self, wording: [Char]) -> [Char] { wording.map(char => @fold(char)) }
+// A wording without what's ignored. Punctuation only stays between two other letters of a word.
+spec fn Ignoring.chars_left(self, wording: [Char]) -> [Char] {
+  if wording.size == 0 { return [] }
+  last = @fold(wording[wording.size - 1])
+  before = wording[..wording.size - 1]
+  if @trims(last) { return @chars_left(before) }
+  if last.is_space() { return @chars_left(before) + [last] }
+  @chars_left(before) + @held_back(before) + [last]
+}
+
+// The punctuation that a wording ends with, unless its last word has nothing else.
+spec fn Ignoring.held_back(self, wording: [Char]) -> [Char] {
+  if wording.size == 0 { return [] }
+  last = @fold(wording[wording.size - 1])
+  before = wording[..wording.size - 1]
+  if @trims(last) and ends_in_letter(@chars_left(before)) {
+    @held_back(before) + [last]
+  } else {
+    []
+  }
+}
 
 // By words, a token is a run of letters, where a letter is anything but whitespace. By characters,
 // each letter is a token, and so is the whitespace between two of them, as one space.
