@@ -108,13 +108,14 @@ test "by characters, an alignment is as good as the model's best" (draft: Draft,
 type Choice = word(Word, Padding) | either(Choice, Choice) | either_unbracketed(Choice, Choice)
 type Padding = tight | before | after | both
 
-fn Choice.written(self) -> Text {
+// Each b has `mark` on both sides.
+fn Choice.written(self, mark: Str) -> Text {
   match self {
     :word(word, padding) => " ".repeat(Int(padding is :before | :both))
-      + word.name
+      + word.name.replace("b", "{mark}b{mark}")
       + " ".repeat(Int(padding is :after | :both))
-    :either(left, right) => "[{left.written()}|{right.written()}]"
-    :either_unbracketed(left, right) => "{left.written()}|{right.written()}"
+    :either(left, right) => "[{left.written(mark)}|{right.written(mark)}]"
+    :either_unbracketed(left, right) => "{left.written(mark)}|{right.written(mark)}"
   }
 }
 
@@ -130,12 +131,14 @@ test "where no alternative is matched, the first is the one that was missed" (
   said: List<Word>,
   unit: Unit,
 ) {
-  text = places.map(((left, right)) => Choice.either(left, right).written()).join(" ")
+  (mark, ignoring) = each(("", Ignoring {}), ("'", Ignoring { punctuation: true }))
+  text = places.map(((left, right)) => Choice.either(left, right).written(mark)).join(" ")
   output = spell(said).join(" ").replace("c", "x")
   tokens = if unit is :word { words(output) } else { characters(output) }
 
   // Each word is one letter, so by either unit there's a step for each place.
-  steps = parse(text, unit).align(tokens).steps.filter(step => (step.expected() else " ") != " ")
+  alignment = parse(text, unit, ignoring).align(tokens)
+  steps = alignment.steps.filter(step => (step.expected() else " ") != " ")
   expect steps.size == places.size
   for at, step in steps {
     if step is not :matched(_) { expect step.expected() == places[at].0.first_word() }

@@ -1,3 +1,5 @@
+import ./tests/notation_model { Draft, write_draft }
+
 const only_case = Ignoring { case: true }
 const only_punctuation = Ignoring { punctuation: true }
 const both = Ignoring { case: true, punctuation: true }
@@ -127,5 +129,66 @@ test "a reference is refused in the same way, whatever is ignored" {
   expect parse("Hi, (There", each(Unit.all), ignoring) fails NotationError {
     fault: :unclosed,
     at: 4,
+  }
+}
+
+test "a right transcript wins once its capitals and punctuation are ignored" {
+  ignoring = each(both, Ignoring {})
+  references = List.filled(10, Reference.words(booking, ignoring))
+  a = List.filled(10, words(punctuated, ignoring))
+  b = List.filled(10, words("hello i would like a cable for two please", ignoring))
+  comparison = compare(references, a, b)
+  grouped = compare_by_group(references, a, b, List.filled_by(10, at => "{at}"))
+  expect comparison.second.counts.errors() == 10
+  expect comparison.second.confusions()
+    == [Confusion { expected: "table", produced: "cable", count: 10 }]
+
+  if ignoring == both {
+    expect comparison.first.counts.errors() == 0
+    expect comparison.first.overlap(2) == Overlap { shared: 80, in_readings: 80, in_outputs: 80 }
+    expect comparison.report().starts_with("A reliably beats B.\n")
+    expect comparison.report().ends_with("Commonest confusions by B\n  10  \"table\" -> \"cable\"")
+    expect grouped.verdict() == :first_wins
+  } else {
+    expect comparison.report().starts_with("B reliably beats A.\n")
+    expect grouped.verdict() == :second_wins
+  }
+}
+
+table Mark | written: Str {
+  nothing  | ""
+  stop     | "."
+  quotes   | "”’"
+  apart    | " — "
+}
+
+data Said { word: notation_model.Letters, before: Mark, after: Mark, is_capitalized: Bool }
+
+fn Said.written(self, ignoring: Ignoring) -> Text {
+  word = @word.written
+  cased = if ignoring.case and @is_capitalized { unicode.upper(word) } else { Text(word) }
+  if ignoring.punctuation { "{@before.written}{cased}{@after.written}" } else { cased }
+}
+
+test "two outputs that differ only in what's ignored get the same results" (
+  draft: Draft,
+  said: List<Said>,
+  ignoring: Ignoring,
+) {
+  plain = said.map(each => each.word.written).join(" ")
+  varied = said.map(each => each.written(ignoring)).join(" ")
+  expect words(varied, ignoring) == words(plain, ignoring)
+
+  reference = write_draft(draft)
+  expect by_characters(reference, varied, ignoring) == by_characters(reference, plain, ignoring)
+}
+
+test "folding is final, and changes no whitespace or punctuation" {
+  for code in 0..=0x10ffff {
+    char = Char.of(u32(code)) else continue
+    folded = only_case.fold(char)
+    if folded == char { continue }
+    expect only_case.fold(folded) == folded
+    expect [char, folded].all(each => not each.is_space() and not is_punctuation(each))
   }
 }

@@ -1,5 +1,5 @@
 import ./tests/model { Phrase, expand, write }
-import ./tests/notation_model { Draft, Space, split_characters, split_words, write_draft }
+import ./tests/notation_model { Draft, Space, split_characters, split_words, without, write_draft }
 
 // Lists the graph's readings, with a slash between tokens.
 fn Reference.readings(self) -> Set<Text> {
@@ -145,22 +145,31 @@ test "by characters, the readings are the model's, split like outputs" (phrase: 
   expect has_readings(Reference.characters(write(phrase)), expected)
 }
 
-fn model_readings(text: Str, unit: Unit) -> List<Text>? {
+fn model_readings(text: Str, unit: Unit, ignoring: Ignoring) -> List<Text>? {
   found = try notation_model.wordings(text)
+  left = found.map(wording => without(wording.join(""), ignoring.case, ignoring.punctuation))
   match unit {
     :word if found.any(wording => notation_model.splits_a_word(wording)) => none
-    :word => found.map(wording => split_words(wording.join("")).join("/"))
-    :character => found.map(wording => split_characters(wording.join("")).join("/"))
+    :word => left.map(wording => split_words(wording).join("/"))
+    :character => left.map(wording => split_characters(wording).join("/"))
   }
 }
 
-fn agrees_with_model(text: Str, unit: Unit) -> Bool {
-  expected = model_readings(text, unit)
-  reference = parse(text, unit) catch error {
-    return expected is none and can_be_blamed(error.fault, text[error.at])
+fn agrees_with_model(text: Str, unit: Unit, ignoring: Ignoring = Ignoring {}) -> Bool {
+  expected = model_readings(text, unit, ignoring)
+  reference = parse(text, unit, ignoring) catch error {
+    return expected is none
+      and can_be_blamed(error.fault, text[error.at])
+      and refusal(text, unit) == error
   }
 
   expected is some(readings) and has_readings(reference, readings)
+}
+
+// Why a text is refused when nothing is ignored.
+fn refusal(text: Str, unit: Unit) -> NotationError? {
+  _ = parse(text, unit) catch error { return error }
+  none
 }
 
 fn can_be_blamed(fault: Fault, byte: u8) -> Bool {
@@ -196,6 +205,39 @@ test "every choice of up to seven letters, spaces, bars and backslashes is read 
     texts = texts.flat_map(text => `a |\`.char_list().map(char => "{text}{char}"))
     expect texts.filter(text => not agrees_with_model("x[{text}]y", unit)).first_items(3) == []
   }
+}
+
+test "whatever is ignored, drawn text is read as the model reads it" (
+  draft: Draft,
+  unit: Unit,
+  ignoring: Ignoring,
+) {
+  expect agrees_with_model(write_draft(draft), unit, ignoring)
+}
+
+test "with both ignored, every short text is read or refused as the model says" {
+  unit = each(Unit.all)
+  (before, alphabet, after) = each(("", `É. ()\`, ""), ("[", "A. |", "]"), ("x,[", "A. |", "]!y"))
+  var texts: List<Text> = [""]
+  for _ in 0..6 {
+    texts = texts.flat_map(text => alphabet.char_list().map(char => "{text}{char}"))
+    wrong = texts.filter(text => {
+      not agrees_with_model(before + text + after, unit, Ignoring { case: true, punctuation: true })
+    })
+
+    expect wrong.first_items(3) == []
+  }
+}
+
+test "whatever is ignored, outputs are split as the model splits them" (
+  text: Text,
+  draft: Draft,
+  ignoring: Ignoring,
+) {
+  output = text + write_draft(draft)
+  left = without(output, ignoring.case, ignoring.punctuation)
+  expect words(output, ignoring) == split_words(left)
+  expect characters(output, ignoring) == split_characters(left)
 }
 
 fn readings_or_none(text: Str, unit: Unit) -> Set<Text>? {

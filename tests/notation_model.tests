@@ -1,5 +1,7 @@
 // A slow and obvious reader of the whole notation. It calls nothing of the package's.
 
+import unicode
+
 // Random text is rarely valid, so a draft is written out in a way that always balances its
 // brackets. The size keeps the number of wordings small enough to list.
 pub type Draft = List<Stroke> where it.size <= 24
@@ -23,6 +25,9 @@ pub table Letters | written: Str {
   square          | `\]\[`
   bar             | `\|`
   backslash       | `\\`
+  capitals        | "AÉ"
+  comma           | ","
+  quoted          | "“B.a-”"
 }
 
 pub table Space | written: Str {
@@ -144,4 +149,18 @@ pub fn split_characters(text: Str) -> List<Text> {
   }
 
   found
+}
+
+// The words that are left of a plain text, with a space between them.
+pub fn without(text: Str, case: Bool, punctuation: Bool) -> Text {
+  split_words(text)
+    .map(word => if case { unicode.fold_simple(word) } else { word })
+    .map(word => Text(unicode.trim_where(word, char => punctuation and is_punctuation(char))))
+    .filter(word => not word.is_empty())
+    .join(" ")
+}
+
+fn is_punctuation(char: Char) -> Bool {
+  ["Pc", "Pd", "Ps", "Pe", "Pi", "Pf", "Po"].has(unicode.category(char).label)
+    and not "#%&@-".contains("{char}")
 }
