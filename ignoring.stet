@@ -12,8 +12,6 @@ pub data Ignoring {
   punctuation: Bool = false,
 }
 
-fn Ignoring.is_nothing(self) -> Bool { self == Ignoring {} }
-
 fn Ignoring.fold(self, char: Char) -> Char {
   if @case { unicode.fold_char(char) } else { char }
 }
@@ -22,26 +20,17 @@ fn Ignoring.fold(self, char: Char) -> Char {
 fn Ignoring.trims(self, char: Char) -> Bool { @punctuation and is_punctuation(char) }
 
 fn is_punctuation(char: Char) -> Bool {
-  char is not '#' | '%' | '&' | '@' | '-' and unicode.category(char).label.starts_with("P")
+  match unicode.category(char) {
+    :other_punctuation | :dash_punctuation => char is not '#' | '%' | '&' | '@' | '-'
+    :open_punctuation | :close_punctuation | :initial_punctuation | :final_punctuation => true
+    :connector_punctuation => true
+    else => false
+  }
 }
 
-// Returns plain text without what's ignored. Its whitespace stays.
-fn Ignoring.text_left(self, text: Str) -> Text {
-  claim chars_of(result) == @chars_left(chars_of(text))
-
-  // Punctuation after a letter is held back until another letter shows that it's inside the word.
-  var left = "", held = "", is_in_word = false
-  for written in text.chars {
-    char = @fold(written)
-    if not @trims(char) {
-      is_in_word = not char.is_space()
-      if is_in_word { left.add(held) }
-      held.clear()
-      left.push_char(char)
-    } else if is_in_word {
-      held.push_char(char)
-    }
-  }
-
-  left
+// Returns what's left of a word, which may be nothing. Only its edges are tested for punctuation,
+// since testing every character would nearly double the time to grade long words.
+fn Ignoring.word_left(self, word: Str) -> Text {
+  trimmed = unicode.trim_where(word, char => @trims(char))
+  if @case { unicode.fold_simple(trimmed) } else { Text(trimmed) }
 }

@@ -74,7 +74,7 @@ test "punctuation is category P, but for five characters" {
 
   for code in 0..=0x10ffff {
     char = Char.of(u32(code)) else continue
-    if only_punctuation.text_left("{char}").is_empty() { dropped.push(code) }
+    if only_punctuation.word_left("{char}").is_empty() { dropped.push(code) }
   }
 
   expect dropped == expected.filter(code => code is not 0x23 | 0x25 | 0x26 | 0x40 | 0x2d)

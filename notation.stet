@@ -258,7 +258,7 @@ fn Builder.add_piece(edit self, piece: Piece, at: Size, unit: Unit, state: Proof
 
 fn Builder.add_word(edit self, word: Str, at: Size) fails NotationError {
   if @ends.touching is not none { fail NotationError { fault: :split_word, at } }
-  token = if @ignoring.is_nothing() { Text(word) } else { @ignoring.text_left(word) }
+  token = @ignoring.word_left(word)
   if token.is_empty() {
     // The word disappears, but another still can't touch it.
     end = @join_all(@ends)
@@ -285,16 +285,16 @@ fn Builder.add_characters(edit self, letters: Str, state: ProofOnly<Expansion>) 
 }
 
 // A space only becomes a token here, once it's known to stand between two characters.
-fn Builder.add_character(edit self, written: Char) {
-  char = @ignoring.fold(written)
+fn Builder.add_character(edit self, char: Char) {
+  token = "{@ignoring.fold(char)}"
   if @ignoring.trims(char) {
-    if @ends.continued is some(from) { @ends.continued = @add(:token(from, "{char}")) }
+    if @ends.continued is some(from) { @ends.continued = @add(:token(from, token)) }
     return
   }
 
   if @ends.spaced is some(spaced) { @ends.spaced = @add(:token(spaced, " ")) }
   @ends.touching = @ends.continued
-  @add_token("{char}")
+  @add_token(token)
 }
 
 // Adds a token to the end of every reading.

@@ -64,12 +64,6 @@ pub fn Reference.exact(tokens: [Text]) -> Reference {
 pub fn words(text: Str, ignoring: Ignoring = Ignoring {}) -> List<Text> {
   claim result == tokens_of(ignoring.chars_left(chars_of(text)), :word)
 
-  if ignoring.is_nothing() { word_tokens(text) } else { word_tokens(ignoring.text_left(text)) }
-}
-
-fn word_tokens(text: Str) -> List<Text> {
-  claim result == tokens_of(chars_of(text), :word)
-
   // `unicode.words` splits in the same way, but has no claim that says so.
   var tokens = List<Text>(), start = 0, at = 0
   spec var done: [Char] = []
@@ -81,15 +75,20 @@ fn word_tokens(text: Str) -> List<Text> {
 
     spec done = done + [char]
     if char.is_space() {
-      if start < at { tokens.push(text[start..at]) }
+      push_word(edit tokens, text[start..at], ignoring)
       start = at + char.utf8_size()
     }
 
     at += char.utf8_size()
   }
 
-  if start < at { tokens.push(text[start..at]) }
+  push_word(edit tokens, text[start..at], ignoring)
   tokens
+}
+
+fn push_word(edit tokens: List<Text>, word: Str, ignoring: Ignoring) {
+  token = ignoring.word_left(word)
+  if not token.is_empty() { tokens.push(token) }
 }
 
 // Splits an output into Unicode code points, to grade it against a reference from
@@ -97,27 +96,27 @@ fn word_tokens(text: Str) -> List<Text> {
 pub fn characters(text: Str, ignoring: Ignoring = Ignoring {}) -> List<Text> {
   claim result == tokens_of(ignoring.chars_left(chars_of(text)), :character)
 
-  if ignoring.is_nothing() { return character_tokens(text) }
-  character_tokens(ignoring.text_left(text))
-}
-
-fn character_tokens(text: Str) -> List<Text> {
-  claim result == tokens_of(chars_of(text), :character)
-
-  var tokens = List<Text>(), is_in_word = false
+  // The tokens after the first `kept` are punctuation, which goes if its word ends there.
+  var tokens = List<Text>(), kept: Size = 0, is_in_word = false
   spec var done: [Char] = []
   for char in text.chars {
     invariant done + chars_of(_rest) == chars_of(text)
     invariant tokens == tokens_of(done, :character) and is_in_word == ends_in_letter(done)
 
     spec done = done + [char]
-    if not char.is_space() {
+    if char.is_space() {
+      tokens.truncate(kept)
+      is_in_word = false
+    } else if not ignoring.trims(char) {
       if not is_in_word and not tokens.is_empty() { tokens.push(" ") }
-      tokens.push("{char}")
+      tokens.push("{ignoring.fold(char)}")
+      kept = tokens.size
+      is_in_word = true
+    } else if is_in_word {
+      tokens.push("{ignoring.fold(char)}")
     }
-
-    is_in_word = not char.is_space()
   }
 
+  tokens.truncate(kept)
   tokens
 }

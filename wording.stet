@@ -156,24 +156,19 @@ spec fn Reference.has_wordings(self, wordings: [[Char]], unit: Unit, ignoring: I
 
 // A wording without what's ignored. Punctuation only stays between two other letters of a word.
 spec fn Ignoring.chars_left(self, wording: [Char]) -> [Char] {
-  if wording.size == 0 { return [] }
-  last = @fold(wording[wording.size - 1])
+  last = wording.last() else return []
   before = wording[..wording.size - 1]
-  if @trims(last) { return @chars_left(before) }
   if last.is_space() { return @chars_left(before) + [last] }
-  @chars_left(before) + @held_back(before) + [last]
+  if @trims(last) { return @chars_left(before) }
+  @chars_left(before) + @held_back(before) + [@fold(last)]
 }
 
 // The punctuation that a wording ends with, unless its last word has nothing else.
 spec fn Ignoring.held_back(self, wording: [Char]) -> [Char] {
-  if wording.size == 0 { return [] }
-  last = @fold(wording[wording.size - 1])
+  last = wording.last() else return []
   before = wording[..wording.size - 1]
-  if @trims(last) and ends_in_letter(@chars_left(before)) {
-    @held_back(before) + [last]
-  } else {
-    []
-  }
+  if last.is_space() or not @trims(last) or not ends_in_letter(@chars_left(before)) { return [] }
+  @held_back(before) + [@fold(last)]
 }
 
 // By words, a token is a run of letters, where a letter is anything but whitespace. By characters,

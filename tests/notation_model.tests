@@ -154,8 +154,12 @@ pub fn split_characters(text: Str) -> List<Text> {
 // The words that are left of a plain text, with a space between them.
 pub fn without(text: Str, case: Bool, punctuation: Bool) -> Text {
   split_words(text)
-    .map(word => if case { unicode.fold_simple(word) } else { word })
-    .map(word => Text(unicode.trim_where(word, char => punctuation and is_punctuation(char))))
+    .map(word => {
+      chars = word.char_list().map(char => if case { unicode.fold_char(char) } else { char })
+      first = chars.find_where(char => not (punctuation and is_punctuation(char))) else 0
+      last = chars.find_last_where(char => not (punctuation and is_punctuation(char))) else -1
+      Text.from_chars(chars[first..last + 1])
+    })
     .filter(word => not word.is_empty())
     .join(" ")
 }
