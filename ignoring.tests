@@ -1,3 +1,4 @@
+import tasks
 import ./tests/notation_model { Draft, write_draft }
 
 const only_case = Ignoring { case: true }
@@ -191,4 +192,12 @@ test "folding is final, and changes no whitespace or punctuation" {
     expect only_case.fold(folded) == folded
     expect [char, folded].all(each => not each.is_space() and not is_punctuation(each))
   }
+}
+
+test "by characters, dropped punctuation takes no more memory than counted punctuation" {
+  ignoring = each(Ignoring {}, both)
+  reference = Reference.characters("[a, | b.] ".repeat(300), ignoring)
+  output = characters("a ".repeat(1000))
+  alignment = tasks.isolated(tasks.Limits { memory: 8 << 20 }, () => reference.align(output))
+  expect alignment.counts().matches == 599
 }

@@ -120,6 +120,12 @@ fn best_moves(nodes: [Node], output: [Text], gains: Gains) -> List<List<Move>> {
 
     scores.push(row.scores)
     moves.push(row.moves)
+
+    // Nothing is built from punctuation that turned out to end its word, and was ignored.
+    if last_use[at] == 0 {
+      scores[at] = []
+      endings[at] = :by_column([])
+    }
   }
 
   moves
@@ -133,7 +139,7 @@ fn Node.inputs(self) -> List<Size> {
   }
 }
 
-// For each node, the last one that's built from it.
+// For each node, the last one that's built from it, or 0 if none is.
 fn last_uses(nodes: [Node]) -> List<Int> {
   var last_use = List.filled(nodes.size, 0)
   for at, node in nodes {
