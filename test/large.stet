@@ -1,6 +1,6 @@
 // Runs the package at the sizes of real test sets. The mistakes are planted far apart, so the
 // right counts are known.
-import scoring { Counts, Reference }
+import scoring { Counts, Ignoring, Reference }
 
 data Item { reference: Reference, perfect: List<Text>, flawed: List<Text> }
 
@@ -69,9 +69,36 @@ fn check_large_groups(groups: Size) {
   }
 }
 
+// Each sentence has 15 words and 67 characters once both are ignored, and just its number is wrong.
+fn check_large_ignoring() {
+  both = Ignoring { case: true, punctuation: true }
+  texts = List.filled_by(20_000, number => {
+    "(Um,) hello, I'd like a table for [two, | 2,] please — "
+      + "at the Café on ΟΔΟΣ {number + 10_000} today."
+  })
+
+  said = "“Hello! I'd like a table for 2, please. At the café on οδος xxxxx, TODAY.”"
+  by_words = scoring.grade(
+    texts.map(text => Reference.words(text, both)),
+    texts.map(_ => scoring.words(said, both)),
+  )
+
+  by_characters = scoring.grade(
+    texts.map(text => Reference.characters(text, both)),
+    texts.map(_ => scoring.characters(said, both)),
+  )
+
+  is_right = by_words.counts == Counts { matches: 14 * 20_000, substitutions: 20_000 }
+    and by_characters.counts == Counts { matches: 62 * 20_000, substitutions: 5 * 20_000 }
+  if not is_right {
+    panic("ignoring both gives the wrong counts: {by_words.counts} and {by_characters.counts}")
+  }
+}
+
 fn main() {
   check_long_item()
   check_large_collection()
   check_large_groups(20)
   check_large_groups(20_000)
+  check_large_ignoring()
 }
