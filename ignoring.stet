@@ -28,9 +28,62 @@ fn is_punctuation(char: Char) -> Bool {
   }
 }
 
-// Returns what's left of a word, which may be nothing. Only its edges are tested for punctuation,
-// since testing every character would nearly double the time to grade long words.
+// Returns what's left of a word, which may be nothing.
 fn Ignoring.word_left(self, word: Str) -> Text {
-  trimmed = unicode.trim_where(word, char => @trims(char))
-  if @case { unicode.fold_simple(trimmed) } else { Text(trimmed) }
+  claim if has_no_space(chars_of(word)) { result.bytes == @spelling(@trimmed(chars_of(word))) }
+
+  core = @trim(word)
+  proof chars_spell_text(core)
+  if not @case { return Text(core) }
+
+  var left = ""
+  left.reserve(core.size)
+  spec var done: [Char] = []
+  for char in core.chars {
+    invariant done + chars_of(_rest) == chars_of(core) and left.bytes == @spelling(done)
+
+    spec done = done + [char]
+    left.push_char(@fold(char))
+  }
+
+  left
+}
+
+// Works inward from a word's edges, since testing every character would nearly double the time to
+// grade long words. `unicode.trim_where` does the same, but has no claim that says so.
+fn Ignoring.trim(self, word: Str) -> Str {
+  claim if has_no_space(chars_of(word)) { chars_of(result) == @trimmed(chars_of(word)) }
+
+  var core = word, rest = word
+  while rest.next_char() is some(char) and @trims(char) {
+    invariant core == rest and @trims_alike(chars_of(word), chars_of(core))
+
+    proof leading_punctuation_goes(self, char, chars_of(rest))
+    core = rest
+  }
+
+  rest = core
+  while take_last(edit rest) is some(char) and @trims(char) {
+    invariant core == rest and @trims_alike(chars_of(word), chars_of(core))
+    invariant if chars_of(core).first() is some(first) { not @trims(first) }
+
+    core = rest
+  }
+
+  proof inner_punctuation_stays(self, chars_of(core))
+  core
+}
+
+fn take_last(edit text: Str) -> Char? {
+  claim match result {
+    some(char) => chars_of(old text) == chars_of(text) + [char]
+    none => chars_of(old text).size == 0
+  }
+
+  spec was = text
+  last = text.next_back()
+  proof utf8_chars_cut(was.bytes, text.size)
+  prove if last is some(char) { chars_of(was[text.size..]) == [char] }
+  proof chars_are_cut(was, text.size)
+  last
 }

@@ -84,11 +84,12 @@ fn build(pieces: [(Size, Piece)], unit: Unit, ignoring: Ignoring) -> Reference f
   for done, (at, piece) in pieces {
     // The graph so far has the readings of the text so far.
     invariant builder.stands_for(expand_pieces(pieces[..done], unit))
+    invariant builder.ignoring == ignoring
 
     builder.add_piece(piece, at, unit, proof_only(expand_pieces(pieces[..done], unit)))
   }
 
-  proof ends_read_wordings(builder.nodes, builder.ends, whole.wordings, unit)
+  proof ends_read_wordings(builder.nodes, builder.ends, whole.wordings, unit, ignoring)
   builder.finish()
 }
 
@@ -279,7 +280,14 @@ fn Builder.add_characters(edit self, letters: Str, state: ProofOnly<Expansion>) 
 
     spec was = self
     @add_character(char)
-    proof character_is_covered(was, self, state.after_text(done), char)
+    prove @stands_for(state.after_text(done).after_text([char])) by {
+      if @ignoring.trims(char) {
+        punctuation_is_covered(was, self, state.after_text(done), char)
+      } else {
+        character_is_covered(was, self, state.after_text(done), char)
+      }
+    }
+
     spec done = done + [char]
   }
 }

@@ -149,37 +149,52 @@ spec fn can_touch(starts: [[Char]], ends: [[Char]]) -> Bool {
 // The reference permits the tokens that are left of each of these wordings, and nothing else.
 spec fn Reference.has_wordings(self, wordings: [[Char]], unit: Unit, ignoring: Ignoring) -> Bool {
   every tokens: List<Text> {
-    @permits(tokens)
-      == any wording in wordings { tokens_of(ignoring.chars_left(wording), unit) == tokens }
+    @permits(tokens) == any wording in wordings { ignoring.tokens_left(wording, unit) == tokens }
   }
 }
 
-// A wording without what's ignored. Punctuation only stays between two other letters of a word.
-spec fn Ignoring.chars_left(self, wording: [Char]) -> [Char] {
+spec fn Ignoring.tokens_left(self, wording: [Char], unit: Unit) -> [[u8]] {
+  tokens_of(@trimmed(wording), unit, self)
+}
+
+// Where punctuation is ignored, it only stays between two other letters of a word.
+spec fn Ignoring.trimmed(self, wording: [Char]) -> [Char] {
+  claim if not @punctuation { result == wording }
+  claim if has_no_space(wording) { has_no_space(result) }
+  claim ends_in_letter(result) == @has_begun_word(wording)
+
   last = wording.last() else return []
   before = wording[..wording.size - 1]
-  if last.is_space() { return @chars_left(before) + [last] }
-  if @trims(last) { return @chars_left(before) }
-  @chars_left(before) + @held_back(before) + [@fold(last)]
+  if last.is_space() { return @trimmed(before) + [last] }
+  if @trims(last) { @trimmed(before) } else { @trimmed(before) + @held_back(before) + [last] }
 }
 
 // The punctuation that a wording ends with, unless its last word has nothing else.
 spec fn Ignoring.held_back(self, wording: [Char]) -> [Char] {
+  claim has_no_space(result)
+  claim if result.size > 0 { @punctuation and @has_begun_word(wording) }
+
   last = wording.last() else return []
   before = wording[..wording.size - 1]
-  if last.is_space() or not @trims(last) or not ends_in_letter(@chars_left(before)) { return [] }
-  @held_back(before) + [@fold(last)]
+  if last.is_space() or not @trims(last) or not @has_begun_word(before) { return [] }
+  @held_back(before) + [last]
+}
+
+// Whether a wording's last word has a letter that isn't dropped, and no whitespace after it.
+spec fn Ignoring.has_begun_word(self, wording: [Char]) -> Bool {
+  last = wording.last() else return false
+  not last.is_space() and (not @trims(last) or @has_begun_word(wording[..wording.size - 1]))
 }
 
 // By words, a token is a run of letters, where a letter is anything but whitespace. By characters,
 // each letter is a token, and so is the whitespace between two of them, as one space.
-spec fn tokens_of(wording: [Char], unit: Unit) -> [[u8]] {
+spec fn tokens_of(wording: [Char], unit: Unit, ignoring: Ignoring) -> [[u8]] {
   last = wording.last() else return []
   before = wording[..wording.size - 1]
-  tokens = tokens_of(before, unit)
+  tokens = tokens_of(before, unit, ignoring)
   if last.is_space() { return tokens }
 
-  letter = "{last}".bytes
+  letter = "{ignoring.fold(last)}".bytes
   previous = tokens.last() else return [letter]
   match unit {
     :word if ends_in_letter(before) => tokens[..tokens.size - 1] + [previous + letter]

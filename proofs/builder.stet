@@ -50,24 +50,41 @@ spec fn Expansion.after_close(self, bracket: Bracket) -> Expansion {
 // How a wording ends, as in `Ends`.
 spec type Ending = empty | touching | spaced
 
-spec fn ending_of(wording: [Char], unit: Unit) -> Ending {
-  if ends_in_letter(wording) { return :touching }
-  if tokens_of(wording, unit).size == 0 { :empty } else { :spaced }
+spec fn ending_of(wording: [Char], unit: Unit, ignoring: Ignoring) -> Ending {
+  // By words, even a word that disappears can't be touched.
+  seen = if unit == :word { wording } else { ignoring.trimmed(wording) }
+  if ends_in_letter(seen) { return :touching }
+  if tokens_of(seen, unit, ignoring).size == 0 { :empty } else { :spaced }
 }
 
 // Whether some wording with this ending has these tokens.
-spec fn gives(wordings: [[Char]], unit: Unit, ending: Ending, tokens: [[u8]]) -> Bool {
+spec fn Ignoring.gives(
+  self,
+  wordings: [[Char]],
+  unit: Unit,
+  ending: Ending,
+  tokens: [[u8]],
+) -> Bool {
   opaque
 
   any wording in wordings {
-    ending_of(wording, unit) == ending and tokens_of(wording, unit) == tokens
+    ending_of(wording, unit, self) == ending and @tokens_left(wording, unit) == tokens
   }
 }
 
-spec fn gives_any(wordings: [[Char]], unit: Unit, tokens: [[u8]]) -> Bool {
-  gives(wordings, unit, :empty, tokens)
-    or gives(wordings, unit, :touching, tokens)
-    or gives(wordings, unit, :spaced, tokens)
+// The same for `Ends.continued`, which only matters by characters.
+spec fn Ignoring.continues(self, wordings: [[Char]], tokens: [[u8]]) -> Bool {
+  opaque
+
+  any wording in wordings {
+    @has_begun_word(wording) and @tokens_if_continued(wording) == tokens
+  }
+}
+
+spec fn Ignoring.gives_any(self, wordings: [[Char]], unit: Unit, tokens: [[u8]]) -> Bool {
+  @gives(wordings, unit, :empty, tokens)
+    or @gives(wordings, unit, :touching, tokens)
+    or @gives(wordings, unit, :spaced, tokens)
 }
 
 spec fn without_last(tokens: [[u8]]) -> [[u8]] { tokens[..max(tokens.size - 1, 0)] }
@@ -76,20 +93,56 @@ spec fn ends_with_token(tokens: [[u8]], token: [u8]) -> Bool {
   tokens.size > 0 and tokens[tokens.size - 1] == token
 }
 
-proof fn character_gives(wordings: [[Char]], char: Char, tokens: [[u8]]) {
+proof fn character_gives(ignoring: Ignoring, wordings: [[Char]], char: Char, tokens: [[u8]]) {
   spec longer = followed_by(wordings, [char])
   spec before = without_last(tokens)
 
-  require not char.is_space()
+  require not char.is_space(), not ignoring.trims(char)
 
-  claim not gives(longer, :character, :empty, tokens)
-  claim not gives(longer, :character, :spaced, tokens)
-  claim gives(longer, :character, :touching, tokens)
-    == (ends_with_token(tokens, "{char}".bytes)
-      and (gives(wordings, :character, :empty, before)
-        or gives(wordings, :character, :touching, before)
+  claim not ignoring.gives(longer, :character, :empty, tokens)
+  claim not ignoring.gives(longer, :character, :spaced, tokens)
+  claim ignoring.gives(longer, :character, :touching, tokens) == ignoring.continues(longer, tokens)
+  claim ignoring.continues(longer, tokens)
+    == (ends_with_token(tokens, "{ignoring.fold(char)}".bytes)
+      and (ignoring.gives(wordings, :character, :empty, before)
+        or ignoring.continues(wordings, before)
         or (ends_with_token(before, " ".bytes)
-          and gives(wordings, :character, :spaced, without_last(before)))))
+          and ignoring.gives(wordings, :character, :spaced, without_last(before)))))
+
+  prove every wording in wordings { ignoring.adds_character(wording, char) } by {
+    character_is_added(ignoring, wording, char)
+  }
+}
+
+proof fn punctuation_gives(ignoring: Ignoring, wordings: [[Char]], char: Char, tokens: [[u8]]) {
+  spec longer = followed_by(wordings, [char])
+
+  require not char.is_space(), ignoring.trims(char)
+
+  claim every ending: Ending {
+    ignoring.gives(longer, :character, ending, tokens)
+      == ignoring.gives(wordings, :character, ending, tokens)
+  }
+
+  claim ignoring.continues(longer, tokens)
+    == (ends_with_token(tokens, "{ignoring.fold(char)}".bytes)
+      and ignoring.continues(wordings, without_last(tokens)))
+
+  prove every wording in wordings { ignoring.adds_character(wording, char) } by {
+    character_is_added(ignoring, wording, char)
+  }
+}
+
+proof fn space_gives(ignoring: Ignoring, wordings: [[Char]], unit: Unit, tokens: [[u8]]) {
+  spec longer = followed_by(wordings, [' '])
+
+  claim not ignoring.gives(longer, unit, :touching, tokens)
+  claim not ignoring.continues(longer, tokens)
+  claim ignoring.gives(longer, unit, :empty, tokens)
+    == ignoring.gives(wordings, unit, :empty, tokens)
+  claim ignoring.gives(longer, unit, :spaced, tokens)
+    == (ignoring.gives(wordings, unit, :touching, tokens)
+      or ignoring.gives(wordings, unit, :spaced, tokens))
 }
 
 spec fn is_word(chars: [Char]) -> Bool {
@@ -100,28 +153,34 @@ spec fn bytes_of(chars: [Char]) -> [u8] { chars.flat_map(char => "{char}".bytes)
 
 proof fn chars_spell_text(text: Str) { claim bytes_of(chars_of(text)) == text.bytes }
 
-proof fn word_is_one_token(wording: [Char], word: [Char]) {
+proof fn word_is_one_token(wording: [Char], word: [Char], ignoring: Ignoring) {
   require is_word(word), not ends_in_letter(wording)
-  claim tokens_of(wording + word, :word) == tokens_of(wording, :word) + [bytes_of(word)]
+  claim tokens_of(wording + word, :word, ignoring)
+    == tokens_of(wording, :word, ignoring) + [ignoring.spelling(word)]
 
-  if word.size > 1 { word_is_one_token(wording, word[..word.size - 1]) }
+  if word.size > 1 { word_is_one_token(wording, word[..word.size - 1], ignoring) }
 }
 
-proof fn word_gives(wordings: [[Char]], word: [Char], tokens: [[u8]]) {
+proof fn word_gives(ignoring: Ignoring, wordings: [[Char]], word: [Char], tokens: [[u8]]) {
   spec longer = followed_by(wordings, word)
+  spec token = ignoring.spelling(ignoring.trimmed(word))
 
   require is_word(word), not wordings.any(wording => ends_in_letter(wording))
 
-  claim not gives(longer, :word, :empty, tokens)
-  claim not gives(longer, :word, :spaced, tokens)
-  claim gives(longer, :word, :touching, tokens)
-    == (ends_with_token(tokens, bytes_of(word))
-      and gives_any(wordings, :word, without_last(tokens)))
+  claim not ignoring.gives(longer, :word, :empty, tokens)
+  claim not ignoring.gives(longer, :word, :spaced, tokens)
+  claim ignoring.gives(longer, :word, :touching, tokens)
+    == if token.size == 0 {
+      ignoring.gives_any(wordings, :word, tokens)
+    } else {
+      ends_with_token(tokens, token) and ignoring.gives_any(wordings, :word, without_last(tokens))
+    }
 
   prove every wording in wordings {
-    tokens_of(wording + word, :word) == tokens_of(wording, :word) + [bytes_of(word)]
+    ignoring.tokens_left(wording + word, :word)
+      == with_word(ignoring.tokens_left(wording, :word), token)
   } by {
-    word_is_one_token(wording, word)
+    word_is_one_token_or_none(ignoring, wording, word)
   }
 }
 
@@ -134,7 +193,10 @@ spec fn node_reads(nodes: [Node], node: Size?, tokens: [Text]) -> Bool {
 }
 
 spec fn Ends.are_in(self, nodes: [Node]) -> Bool {
-  is_node(nodes, @empty) and is_node(nodes, @touching) and is_node(nodes, @spaced)
+  is_node(nodes, @empty)
+    and is_node(nodes, @touching)
+    and is_node(nodes, @spaced)
+    and is_node(nodes, @continued)
 }
 
 spec fn Ends.read(self, nodes: [Node], tokens: [Text]) -> Bool {
@@ -144,34 +206,58 @@ spec fn Ends.read(self, nodes: [Node], tokens: [Text]) -> Bool {
 }
 
 // Each end reads just the tokens of the wordings that end in its way.
-spec fn Ends.cover(self, nodes: [Node], wordings: [[Char]], unit: Unit) -> Bool {
+spec fn Ends.cover(
+  self,
+  nodes: [Node],
+  wordings: [[Char]],
+  unit: Unit,
+  ignoring: Ignoring,
+) -> Bool {
   opaque
 
   @are_in(nodes)
-    and (@touching is not none) == wordings.any(wording => ends_in_letter(wording))
-    and every tokens: List<Text> { @agree_on(nodes, wordings, unit, tokens) }
+    and (unit != :word
+      or (@touching is not none) == wordings.any(wording => ends_in_letter(wording)))
+    and every tokens: List<Text> { @agree_on(nodes, wordings, unit, ignoring, tokens) }
 }
 
-spec fn Ends.agree_on(self, nodes: [Node], wordings: [[Char]], unit: Unit, tokens: [Text]) -> Bool {
-  node_reads(nodes, @empty, tokens) == gives(wordings, unit, :empty, tokens)
-    and node_reads(nodes, @touching, tokens) == gives(wordings, unit, :touching, tokens)
-    and node_reads(nodes, @spaced, tokens) == gives(wordings, unit, :spaced, tokens)
+spec fn Ends.agree_on(
+  self,
+  nodes: [Node],
+  wordings: [[Char]],
+  unit: Unit,
+  ignoring: Ignoring,
+  tokens: [Text],
+) -> Bool {
+  node_reads(nodes, @empty, tokens) == ignoring.gives(wordings, unit, :empty, tokens)
+    and node_reads(nodes, @touching, tokens) == ignoring.gives(wordings, unit, :touching, tokens)
+    and node_reads(nodes, @spaced, tokens) == ignoring.gives(wordings, unit, :spaced, tokens)
+    and (unit == :word
+      or node_reads(nodes, @continued, tokens) == ignoring.continues(wordings, tokens))
 }
 
-spec fn Group.stands_for(self, nodes: [Node], open: OpenGroup, unit: Unit) -> Bool {
+spec fn Group.stands_for(
+  self,
+  nodes: [Node],
+  open: OpenGroup,
+  unit: Unit,
+  ignoring: Ignoring,
+) -> Bool {
   @bracket == open.bracket
     and (@finished is not none) == open.has_bar
     and open.entry.size > 0
-    and @entry.cover(nodes, open.entry, unit)
-    and (@finished else Ends {}).cover(nodes, open.finished, unit)
+    and @entry.cover(nodes, open.entry, unit, ignoring)
+    and (@finished else Ends {}).cover(nodes, open.finished, unit, ignoring)
 }
 
 spec fn Builder.stands_for(self, state: Expansion) -> Bool {
   not state.is_refused()
     and state.wordings.size > 0
-    and @ends.cover(@nodes, state.wordings, state.unit)
+    and @ends.cover(@nodes, state.wordings, state.unit, @ignoring)
     and @groups.size == state.groups.size
-    and every at, group in @groups { group.stands_for(@nodes, state.groups[at], state.unit) }
+    and every at, group in @groups {
+      group.stands_for(@nodes, state.groups[at], state.unit, @ignoring)
+    }
 }
 
 // The nodes that were there read what they did, and so cover what they did.
@@ -181,9 +267,15 @@ spec fn extends(nodes: [Node], more: [Node]) -> Bool {
   }
 }
 
+spec fn Builder.follows(self, was: Builder) -> Bool {
+  extends(was.nodes, @nodes) and @ignoring == was.ignoring
+}
+
 proof fn groups_still_stand(builder: Builder, more: [Node], state: Expansion) {
   require builder.stands_for(state), extends(builder.nodes, more)
-  claim every at, group in builder.groups { group.stands_for(more, state.groups[at], state.unit) }
+  claim every at, group in builder.groups {
+    group.stands_for(more, state.groups[at], state.unit, builder.ignoring)
+  }
 }
 
 // `joined`, which is one of `more`, reads what a or b does.
@@ -200,6 +292,7 @@ spec fn is_merge(nodes: [Node], a: Ends, b: Ends, more: [Node], merged: Ends) ->
   is_join(nodes, a.empty, b.empty, more, merged.empty)
     and is_join(nodes, a.touching, b.touching, more, merged.touching)
     and is_join(nodes, a.spaced, b.spaced, more, merged.spaced)
+    and is_join(nodes, a.continued, b.continued, more, merged.continued)
 }
 
 proof fn merge_covers(
@@ -210,78 +303,98 @@ proof fn merge_covers(
   merged: Ends,
   listed: [[Char]],
   state: Expansion,
+  ignoring: Ignoring,
 ) {
   spec unit = state.unit
 
   require is_merge(nodes, others, ends, more, merged)
-  require others.cover(nodes, listed, unit), ends.cover(nodes, state.wordings, unit)
+  require others.cover(nodes, listed, unit, ignoring),
+    ends.cover(nodes, state.wordings, unit, ignoring)
 
-  claim merged.cover(more, listed + state.wordings, unit)
+  claim merged.cover(more, listed + state.wordings, unit, ignoring)
 }
 
 // There's a lemma like this for each kind of piece. Its `require` lines say what the builder did.
 proof fn space_is_covered(was: Builder, now: Builder, state: Expansion) {
   spec next = state.after_text([' '])
 
-  require was.stands_for(state), extends(was.nodes, now.nodes), now.groups == was.groups
-  require now.ends.empty == was.ends.empty, now.ends.touching is none
+  require was.stands_for(state), now.follows(was), now.groups == was.groups
+  require now.ends.empty == was.ends.empty, now.ends.touching is none, now.ends.continued is none
   require is_join(was.nodes, was.ends.touching, was.ends.spaced, now.nodes, now.ends.spaced)
 
   claim now.stands_for(next)
 
   prove every tokens: List<Text> {
-    now.ends.agree_on(now.nodes, next.wordings, state.unit, tokens)
+    now.ends.agree_on(now.nodes, next.wordings, state.unit, was.ignoring, tokens)
   } by {
-    prove was.ends.agree_on(was.nodes, state.wordings, state.unit, tokens)
+    prove was.ends.agree_on(was.nodes, state.wordings, state.unit, was.ignoring, tokens)
+    space_gives(was.ignoring, state.wordings, state.unit, tokens)
   }
 }
 
 proof fn word_is_covered(was: Builder, now: Builder, state: Expansion, word: Str) {
   spec next = state.after_text(chars_of(word))
+  spec token = was.ignoring.spelling(was.ignoring.trimmed(chars_of(word)))
 
-  require was.stands_for(state), extends(was.nodes, now.nodes), now.groups == was.groups
+  require was.stands_for(state), now.follows(was), now.groups == was.groups
   require state.unit == :word, is_word(chars_of(word)), was.ends.touching is none
   require now.ends.are_touching(now.nodes)
   require every tokens: List<Text> {
     node_reads(now.nodes, now.ends.touching, tokens)
-      == (ends_with_token(tokens, word) and was.ends.read(was.nodes, tokens[..tokens.size - 1]))
+      == if token.size == 0 {
+        was.ends.read(was.nodes, tokens)
+      } else {
+        ends_with_token(tokens, token) and was.ends.read(was.nodes, tokens[..tokens.size - 1])
+      }
   }
 
   claim now.stands_for(next)
 
   groups_still_stand(was, now.nodes, state)
-  chars_spell_text(word)
-  prove every tokens: List<Text> { now.ends.agree_on(now.nodes, next.wordings, :word, tokens) } by {
+  prove every tokens: List<Text> {
+    now.ends.agree_on(now.nodes, next.wordings, :word, was.ignoring, tokens)
+  } by {
     if tokens.size > 0 {
-      prove was.ends.agree_on(was.nodes, state.wordings, :word, tokens[..tokens.size - 1])
+      prove was.ends.agree_on(
+        was.nodes,
+        state.wordings,
+        :word,
+        was.ignoring,
+        tokens[..tokens.size - 1],
+      )
     }
 
-    word_gives(state.wordings, chars_of(word), tokens)
+    prove was.ends.agree_on(was.nodes, state.wordings, :word, was.ignoring, tokens)
+    word_gives(was.ignoring, state.wordings, chars_of(word), tokens)
   }
 
   prove ends_in_letter(next.wordings[0])
 }
 
 spec fn Ends.are_touching(self, nodes: [Node]) -> Bool {
-  @empty is none and @spaced is none and @touching is some(at) and at < nodes.size
+  @empty is none
+    and @spaced is none
+    and @continued == @touching
+    and @touching is some(at)
+    and at < nodes.size
 }
 
 // What a character can follow: any reading, but with a space after those that end in whitespace.
 spec fn Ends.read_with_space(self, nodes: [Node], tokens: [Text]) -> Bool {
   node_reads(nodes, @empty, tokens)
-    or node_reads(nodes, @touching, tokens)
+    or node_reads(nodes, @continued, tokens)
     or (ends_with_token(tokens, " ") and node_reads(nodes, @spaced, tokens[..tokens.size - 1]))
 }
 
 proof fn character_is_covered(was: Builder, now: Builder, state: Expansion, char: Char) {
   spec next = state.after_text([char])
 
-  require was.stands_for(state), extends(was.nodes, now.nodes), now.groups == was.groups
-  require state.unit == :character, not char.is_space()
+  require was.stands_for(state), now.follows(was), now.groups == was.groups
+  require state.unit == :character, not char.is_space(), not was.ignoring.trims(char)
   require now.ends.are_touching(now.nodes)
   require every tokens: List<Text> {
     node_reads(now.nodes, now.ends.touching, tokens)
-      == (ends_with_token(tokens, "{char}")
+      == (ends_with_token(tokens, "{was.ignoring.fold(char)}")
         and was.ends.read_with_space(was.nodes, tokens[..tokens.size - 1]))
   }
 
@@ -289,13 +402,53 @@ proof fn character_is_covered(was: Builder, now: Builder, state: Expansion, char
 
   groups_still_stand(was, now.nodes, state)
   prove every tokens: List<Text> {
-    now.ends.agree_on(now.nodes, next.wordings, :character, tokens)
+    now.ends.agree_on(now.nodes, next.wordings, :character, was.ignoring, tokens)
   } by {
     if tokens.size > 0 {
-      prove was.ends.agree_on(was.nodes, state.wordings, :character, tokens[..tokens.size - 1])
+      prove was.ends.agree_on(
+        was.nodes,
+        state.wordings,
+        :character,
+        was.ignoring,
+        tokens[..tokens.size - 1],
+      )
     }
 
-    character_gives(state.wordings, char, tokens)
+    character_gives(was.ignoring, state.wordings, char, tokens)
+  }
+}
+
+proof fn punctuation_is_covered(was: Builder, now: Builder, state: Expansion, char: Char) {
+  spec next = state.after_text([char])
+
+  require was.stands_for(state), now.follows(was), now.groups == was.groups
+  require state.unit == :character, not char.is_space(), was.ignoring.trims(char)
+  require now.ends == Ends { ..was.ends, continued: now.ends.continued },
+    is_node(now.nodes, now.ends.continued)
+  require every tokens: List<Text> {
+    node_reads(now.nodes, now.ends.continued, tokens)
+      == (ends_with_token(tokens, "{was.ignoring.fold(char)}")
+        and node_reads(was.nodes, was.ends.continued, tokens[..tokens.size - 1]))
+  }
+
+  claim now.stands_for(next)
+
+  groups_still_stand(was, now.nodes, state)
+  prove every tokens: List<Text> {
+    now.ends.agree_on(now.nodes, next.wordings, :character, was.ignoring, tokens)
+  } by {
+    if tokens.size > 0 {
+      prove was.ends.agree_on(
+        was.nodes,
+        state.wordings,
+        :character,
+        was.ignoring,
+        tokens[..tokens.size - 1],
+      )
+    }
+
+    prove was.ends.agree_on(was.nodes, state.wordings, :character, was.ignoring, tokens)
+    punctuation_gives(was.ignoring, state.wordings, char, tokens)
   }
 }
 
@@ -304,7 +457,7 @@ proof fn bar_is_covered(was: Builder, now: Builder, state: Expansion) {
   spec earlier = was.groups[top].finished else Ends {}
   spec finished = now.groups[top].finished else Ends {}
 
-  require was.stands_for(state), extends(was.nodes, now.nodes), not state.after_bar().is_refused()
+  require was.stands_for(state), now.follows(was), not state.after_bar().is_refused()
   require now.groups.size == was.groups.size, now.groups[..top] == was.groups[..top]
   require now.groups[top] == Group { ..was.groups[top], finished },
     now.ends == was.groups[top].entry
@@ -314,7 +467,7 @@ proof fn bar_is_covered(was: Builder, now: Builder, state: Expansion) {
 
   groups_still_stand(was, now.nodes, state)
   listed = state.groups[top].finished
-  merge_covers(was.nodes, earlier, was.ends, now.nodes, finished, listed, state)
+  merge_covers(was.nodes, earlier, was.ends, now.nodes, finished, listed, state, was.ignoring)
 }
 
 proof fn close_is_covered(was: Builder, now: Builder, state: Expansion, bracket: Bracket) {
@@ -322,7 +475,7 @@ proof fn close_is_covered(was: Builder, now: Builder, state: Expansion, bracket:
   spec group = was.groups[top]
   spec others = if bracket == :round { group.entry } else { group.finished else Ends {} }
 
-  require was.stands_for(state), extends(was.nodes, now.nodes)
+  require was.stands_for(state), now.follows(was)
   require not state.after_close(bracket).is_refused(), now.groups == was.groups[..top]
   require is_merge(was.nodes, others, was.ends, now.nodes, now.ends)
 
@@ -366,9 +519,16 @@ proof fn a_refusal_stands(pieces: [(Size, Piece)], unit: Unit) {
   if pieces.size > 0 { a_refusal_stands(pieces[..pieces.size - 1], unit) }
 }
 
-proof fn ends_read_wordings(nodes: [Node], ends: Ends, wordings: [[Char]], unit: Unit) {
-  require ends.cover(nodes, wordings, unit)
+proof fn ends_read_wordings(
+  nodes: [Node],
+  ends: Ends,
+  wordings: [[Char]],
+  unit: Unit,
+  ignoring: Ignoring,
+) {
+  require ends.cover(nodes, wordings, unit, ignoring)
   claim every tokens: List<Text> {
-    ends.read(nodes, tokens) == any wording in wordings { tokens_of(wording, unit) == tokens }
+    ends.read(nodes, tokens)
+      == any wording in wordings { ignoring.tokens_left(wording, unit) == tokens }
   }
 }

@@ -22,9 +22,30 @@ spec fn with_word(tokens: [[u8]], word: [u8]) -> [[u8]] {
   if word.size == 0 { tokens } else { tokens + [word] }
 }
 
-proof fn any_whitespace_splits_alike(chars: [Char], unit: Unit) {
-  about with_plain_spaces(chars), tokens_of(chars, unit)
-  claim tokens_of(with_plain_spaces(chars), unit) == tokens_of(chars, unit)
+proof fn any_whitespace_trims_alike(chars: [Char], ignoring: Ignoring) {
+  spec plain = with_plain_spaces(chars)
 
-  if chars.size > 0 { any_whitespace_splits_alike(chars[..chars.size - 1], unit) }
+  claim ignoring.trimmed(plain) == with_plain_spaces(ignoring.trimmed(chars))
+  claim ignoring.held_back(plain) == with_plain_spaces(ignoring.held_back(chars))
+  claim ignoring.has_begun_word(plain) == ignoring.has_begun_word(chars)
+
+  if chars.size > 0 {
+    any_whitespace_trims_alike(chars[..chars.size - 1], ignoring)
+  }
+}
+
+proof fn any_whitespace_splits_alike(chars: [Char], unit: Unit, ignoring: Ignoring) {
+  claim tokens_of(with_plain_spaces(chars), unit, ignoring) == tokens_of(chars, unit, ignoring)
+
+  if chars.size > 0 {
+    any_whitespace_splits_alike(chars[..chars.size - 1], unit, ignoring)
+  }
+}
+
+proof fn any_whitespace_leaves_alike(chars: [Char], unit: Unit, ignoring: Ignoring) {
+  about with_plain_spaces(chars), ignoring.tokens_left(chars, unit)
+  claim ignoring.tokens_left(with_plain_spaces(chars), unit) == ignoring.tokens_left(chars, unit)
+
+  any_whitespace_trims_alike(chars, ignoring)
+  any_whitespace_splits_alike(ignoring.trimmed(chars), unit, ignoring)
 }

@@ -1,0 +1,125 @@
+// Why trimming one word at a time leaves what wording.stet says. None of this is compiled.
+
+part of scoring
+
+spec fn has_no_space(chars: [Char]) -> Bool {
+  every char in chars { not char.is_space() }
+}
+
+// The token for a word that's been trimmed.
+spec fn Ignoring.spelling(self, chars: [Char]) -> [u8] { bytes_of(chars.map(char => @fold(char))) }
+
+spec fn Ignoring.trims_alike(self, word: [Char], core: [Char]) -> Bool {
+  not has_no_space(word) or (has_no_space(core) and @trimmed(core) == @trimmed(word))
+}
+
+spec fn codes_of(chars: [Char]) -> [Int] { chars.map(char => Int(u32(char))) }
+
+// std's lemmas about UTF-8 speak of code points, and not of Chars.
+proof fn codes_decide_chars(text: Str, chars: [Char]) {
+  claim codes_of(chars_of(text)) == utf8_chars(text.bytes)
+  claim if codes_of(chars) == utf8_chars(text.bytes) { chars == chars_of(text) }
+
+  prove if codes_of(chars) == codes_of(chars_of(text)) {
+    every at, char in chars {
+      codes_of(chars)[at] == codes_of(chars_of(text))[at] and char == chars_of(text)[at]
+    }
+  }
+}
+
+proof fn chars_are_cut(text: Str, at: Int) {
+  require 0 <= at <= text.size, text.is_boundary(at)
+  claim chars_of(text) == chars_of(text[..at]) + chars_of(text[at..])
+
+  utf8_chars_cut(text.bytes, at)
+  codes_decide_chars(text[..at], [])
+  codes_decide_chars(text[at..], [])
+  codes_decide_chars(text, chars_of(text[..at]) + chars_of(text[at..]))
+}
+
+proof fn spelled_text_has_chars(text: Str, chars: [Char]) {
+  require text.bytes == bytes_of(chars)
+  claim chars_of(text) == chars
+
+  spelling_decodes(chars)
+  codes_decide_chars(text, chars)
+}
+
+proof fn spelling_decodes(chars: [Char]) {
+  claim is_utf8(bytes_of(chars)) and utf8_chars(bytes_of(chars)) == codes_of(chars)
+
+  if chars.last() is some(last) {
+    spelling_decodes(chars[..chars.size - 1])
+    utf8_push(bytes_of(chars[..chars.size - 1]), Int(last))
+  }
+}
+
+proof fn leading_punctuation_goes(ignoring: Ignoring, char: Char, rest: [Char]) {
+  claim if ignoring.trims(char) and not char.is_space() {
+    ignoring.trimmed([char] + rest) == ignoring.trimmed(rest)
+      and ignoring.held_back([char] + rest) == ignoring.held_back(rest)
+  }
+
+  if rest.size > 0 {
+    leading_punctuation_goes(ignoring, char, rest[..rest.size - 1])
+  }
+}
+
+proof fn inner_punctuation_stays(ignoring: Ignoring, word: [Char]) {
+  claim if is_word(word) and not ignoring.trims(word[0]) {
+    ignoring.trimmed(word) + ignoring.held_back(word) == word
+      and ends_in_letter(ignoring.trimmed(word))
+  }
+
+  if word.size > 1 { inner_punctuation_stays(ignoring, word[..word.size - 1]) }
+}
+
+proof fn words_are_trimmed_alone(ignoring: Ignoring, before: [Char], after: [Char]) {
+  require not ends_in_letter(before)
+  claim ignoring.trimmed(before + after) == ignoring.trimmed(before) + ignoring.trimmed(after)
+  claim ignoring.held_back(before + after) == ignoring.held_back(after)
+
+  if after.size > 0 {
+    words_are_trimmed_alone(ignoring, before, after[..after.size - 1])
+  }
+}
+
+proof fn word_is_one_token_or_none(ignoring: Ignoring, before: [Char], word: [Char]) {
+  spec core = ignoring.trimmed(word)
+
+  require not ends_in_letter(before), has_no_space(word)
+
+  claim ignoring.tokens_left(before + word, :word)
+    == with_word(ignoring.tokens_left(before, :word), ignoring.spelling(core))
+
+  words_are_trimmed_alone(ignoring, before, word)
+  if core.size > 0 { word_is_one_token(ignoring.trimmed(before), core, ignoring) }
+}
+
+// By characters, the tokens so far of a wording whose last word goes on.
+spec fn Ignoring.tokens_if_continued(self, wording: [Char]) -> [[u8]] {
+  tokens_of(@trimmed(wording) + @held_back(wording), :character, self)
+}
+
+// What one more character does to a wording's tokens, by characters.
+spec fn Ignoring.adds_character(self, wording: [Char], char: Char) -> Bool {
+  left = @tokens_left(wording, :character)
+  continued = @tokens_if_continued(wording)
+  new_left = @tokens_left(wording + [char], :character)
+  new_continued = @tokens_if_continued(wording + [char])
+  has_begun = @has_begun_word(wording)
+  letter = "{@fold(char)}".bytes
+
+  if not has_begun and continued != left { return false }
+  if char.is_space() { return new_left == left and new_continued == left }
+  if @trims(char) {
+    return new_left == left and new_continued == if has_begun { continued + [letter] } else { left }
+  }
+
+  before = if has_begun or left.size == 0 { continued } else { left + [" ".bytes] }
+  new_left == before + [letter] and new_continued == new_left
+}
+
+proof fn character_is_added(ignoring: Ignoring, wording: [Char], char: Char) {
+  claim ignoring.adds_character(wording, char)
+}
