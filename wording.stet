@@ -186,6 +186,70 @@ spec fn Ignoring.has_begun_word(self, wording: [Char]) -> Bool {
   not last.is_space() and (not @trims(last) or @has_begun_word(wording[..wording.size - 1]))
 }
 
+// Grading sees only an output's tokens, so two outputs that are split alike get the same results.
+pub proof fn ignored_case_changes_nothing(first: Str, second: Str, ignoring: Ignoring) {
+  require ignoring.case, differ_only_in_case(chars_of(first), chars_of(second))
+
+  claim words(first, ignoring) == words(second, ignoring)
+  claim characters(first, ignoring) == characters(second, ignoring)
+
+  recased_trims_alike(chars_of(first), chars_of(second), ignoring)
+  recased_splits_alike(
+    ignoring.trimmed(chars_of(first)),
+    ignoring.trimmed(chars_of(second)),
+    ignoring,
+  )
+}
+
+// A test shows that no whitespace or punctuation has another case.
+spec fn differ_only_in_case(first: [Char], second: [Char]) -> Bool {
+  first.size == second.size and every at in 0..first.size { is_recased(first[at], second[at]) }
+}
+
+spec fn is_recased(a: Char, b: Char) -> Bool {
+  a == b
+    or (unicode.fold_char(a) == unicode.fold_char(b)
+      and not (a.is_space() or b.is_space() or is_punctuation(a) or is_punctuation(b)))
+}
+
+// `marked` is `plain` with one more mark, at the start or the end of a word, or by itself.
+pub proof fn ignored_punctuation_changes_nothing(
+  plain: Str,
+  marked: Str,
+  at: Size,
+  added: Char,
+  ignoring: Ignoring,
+) {
+  spec before = chars_of(plain)[..at]
+  spec after = chars_of(plain)[at..]
+
+  require at <= chars_of(plain).size, chars_of(marked) == before + [added] + after
+  require ignoring.punctuation, is_punctuation(added), not added.is_space()
+  require not (ends_in_letter(before) and starts_with_letter(after))
+
+  claim words(marked, ignoring) == words(plain, ignoring)
+  claim characters(marked, ignoring) == characters(plain, ignoring)
+
+  edge_punctuation_goes(ignoring, before, added, after)
+  prove before + after == chars_of(plain)
+}
+
+// No mistake is hidden: a word loses nothing from inside it, and keeps its case unless that's
+// ignored.
+pub proof fn nothing_else_is_ignored(word: Str, ignoring: Ignoring) {
+  spec chars = chars_of(word)
+
+  require is_word(chars)
+  require not ignoring.punctuation
+    or not (is_punctuation(chars[0]) or is_punctuation(chars[chars.size - 1]))
+
+  claim words(word, ignoring)
+    == [bytes_of(chars.map(char => if ignoring.case { unicode.fold_char(char) } else { char }))]
+
+  inner_punctuation_stays(ignoring, chars)
+  word_is_one_token([], chars, ignoring)
+}
+
 // By words, a token is a run of letters, where a letter is anything but whitespace. By characters,
 // each letter is a token, and so is the whitespace between two of them, as one space.
 spec fn tokens_of(wording: [Char], unit: Unit, ignoring: Ignoring) -> [[u8]] {

@@ -123,3 +123,45 @@ spec fn Ignoring.adds_character(self, wording: [Char], char: Char) -> Bool {
 proof fn character_is_added(ignoring: Ignoring, wording: [Char], char: Char) {
   claim ignoring.adds_character(wording, char)
 }
+
+proof fn recased_trims_alike(first: [Char], second: [Char], ignoring: Ignoring) {
+  require differ_only_in_case(first, second)
+
+  claim differ_only_in_case(ignoring.trimmed(first), ignoring.trimmed(second))
+  claim ignoring.held_back(first) == ignoring.held_back(second)
+  claim ignoring.has_begun_word(first) == ignoring.has_begun_word(second)
+
+  if first.size > 0 {
+    recased_trims_alike(first[..first.size - 1], second[..second.size - 1], ignoring)
+  }
+}
+
+proof fn recased_splits_alike(first: [Char], second: [Char], ignoring: Ignoring) {
+  require ignoring.case, differ_only_in_case(first, second)
+
+  claim tokens_of(first, :word, ignoring) == tokens_of(second, :word, ignoring)
+  claim tokens_of(first, :character, ignoring) == tokens_of(second, :character, ignoring)
+
+  if first.size > 0 {
+    recased_splits_alike(first[..first.size - 1], second[..second.size - 1], ignoring)
+  }
+}
+
+proof fn edge_punctuation_goes(ignoring: Ignoring, before: [Char], char: Char, after: [Char]) {
+  require ignoring.trims(char), not char.is_space()
+  require not (ends_in_letter(before) and starts_with_letter(after))
+
+  claim ignoring.trimmed(before + [char] + after) == ignoring.trimmed(before + after)
+
+  if not ends_in_letter(before) {
+    words_are_trimmed_alone(ignoring, before, [char] + after)
+    words_are_trimmed_alone(ignoring, before, after)
+    leading_punctuation_goes(ignoring, char, after)
+    prove before + [char] + after == before + ([char] + after)
+  } else if after.size > 0 {
+    words_are_trimmed_alone(ignoring, before + [char] + [after[0]], after[1..])
+    words_are_trimmed_alone(ignoring, before + [after[0]], after[1..])
+    prove before + [char] + after == before + [char] + [after[0]] + after[1..]
+    prove before + after == before + [after[0]] + after[1..]
+  }
+}
