@@ -28,25 +28,30 @@ fn is_punctuation(char: Char) -> Bool {
   }
 }
 
-// Returns what's left of a word, which may be nothing.
-fn Ignoring.word_left(self, word: Str) -> Text {
+// Returns what's left of a word, which may be nothing. It's inline so that a caller who ignores
+// nothing doesn't pay for a call on each word.
+inline fn Ignoring.word_left(self, word: Str) -> Text {
   claim if has_no_space(chars_of(word)) { result.bytes == @spelling(@trimmed(chars_of(word))) }
 
-  core = @trim(word)
+  core = if @punctuation { @trim(word) } else { word }
   proof chars_spell_text(core)
-  if not @case { return Text(core) }
+  if @case { @fold_all(core) } else { Text(core) }
+}
 
-  var left = ""
-  left.reserve(core.size)
+fn Ignoring.fold_all(self, word: Str) -> Text {
+  claim result.bytes == @spelling(chars_of(word))
+
+  var folded = ""
+  folded.reserve(word.size)
   spec var done: [Char] = []
-  for char in core.chars {
-    invariant done + chars_of(_rest) == chars_of(core) and left.bytes == @spelling(done)
+  for char in word.chars {
+    invariant done + chars_of(_rest) == chars_of(word) and folded.bytes == @spelling(done)
 
     spec done = done + [char]
-    left.push_char(@fold(char))
+    folded.push_char(@fold(char))
   }
 
-  left
+  folded
 }
 
 // Works inward from a word's edges, since testing every character would nearly double the time to
