@@ -44,7 +44,31 @@ Where a bar between alternatives has whitespace directly on both sides, all of t
 
 By characters, a bracket may split a word, as in `gr[e | a]y`. By words, nothing may touch a bracket's words from outside, so write `[grey. | gray.]`.
 
-Tokens are compared exactly. If case, punctuation or Unicode forms shouldn't count, normalize both sides first. Text that isn't valid notation fails with a `NotationError`, which says where and why.
+Tokens are compared exactly, unless you [ignore case or punctuation](#ignoring-case-and-punctuation). If Unicode forms shouldn't count, normalize both sides first. Text that isn't valid notation fails with a `NotationError`, which says where and why.
+
+## Ignoring case and punctuation
+
+Pass the same `Ignoring` when you make a reference and when you split its outputs, by words or by characters. Set `case`, `punctuation` or both.
+
+```stet
+import local/scoring { Ignoring, Reference }
+
+fn main() {
+  ignoring = Ignoring { case: true, punctuation: true }
+  reference = Reference.words("(um) hello i would like a table for [two | 2] please", ignoring)
+  output = scoring.words("Hello, I would like a table for 2, please.", ignoring)
+
+  counts = reference.align(output).counts()
+  Console.print("{counts.errors()} of {counts.length()} wrong")  // 0 of 9 wrong
+}
+```
+
+- **Case.** Each character is replaced by its Unicode simple case folding. Accents still count, and `ß` doesn't match `ss`.
+- **Punctuation** is Unicode's general category P, except for `#`, `%`, `&`, `@` and `-`, which can be said aloud. Symbols such as `$` and `+` aren't punctuation.
+- **Each word** loses all the punctuation at its start and end, so `"Well,"` becomes `Well`, and `.5` becomes `5`. What's inside it stays, as in `it's` and `3.5`. A word of nothing but punctuation disappears. By characters, there's still one space between the words that remain, and none at the ends. Only whitespace ends a word, so text that's written without spaces, as Chinese is, keeps all but its outermost punctuation.
+- **The notation** keeps its meaning, and an escaped mark is a character like any other. The same references are refused, so by words you still write `[two, | 2,]` and not `[two | 2],`.
+
+All results come from the tokens that are left, and alignments and reports show those. `Reference.exact` ignores nothing. By words, ignoring both adds about a tenth to the time for English, and a third for long Russian words. By characters, it adds a tenth at most.
 
 ## Results
 
@@ -104,6 +128,7 @@ For every call that returns:
 
 - **References.** Valid notation is accepted, except that by words a bracket mustn't split a word. The reference then permits the readings that were written, without their bars' layout, and no others. wording.stet defines the notation for these claims, and shows that `[grey | gray]` means what `[grey|gray]` does, wherever it stands. `Reference.exact` permits just its tokens.
 - **No errors.** An output has no errors exactly when it's a permitted reading. `scoring.words` and `scoring.characters` split an output just as a reading is split. So any text that you get by making a reference's choices is counted as having no errors (proved.stet).
+- **Ignoring.** Those two hold whatever is ignored, of the tokens that are left, and the same references are refused. If case is ignored, changing an output's case doesn't change its tokens. If punctuation is, nor does adding a mark at a word's start or end, or by itself. A word with no ignored punctuation at either end is kept whole, and is folded just if case is ignored. Which characters are punctuation is only tested.
 - **Alignment.** It covers the whole output and a permitted reading, and no other alignment with any permitted reading is more favorable.
 - **Counts.** Matches, substitutions and omissions add up to the chosen reading's length, and matches, substitutions and extras to the output's.
 - **Grades.** A grade aligns each output with its own reference, and fails only if their numbers differ. Its counts are the sums of the items' counts, and its rate is worked out from those sums.
@@ -117,12 +142,14 @@ For every call that returns:
 ### Where the proofs stop
 
 - They don't say that a call returns. Indexes, overflow and the links in a reference's graph are checked at run time wherever they aren't proved.
-- They take Stet's word for what whitespace is, and for its generator's picks being fair. They show that the interval is the bootstrap's, and not that it holds the true difference 95% of the time. Tests count the false winners between equally good systems, on 10 to 50 items, with and without optional words, and on 20 speakers whose rates vary.
+- They take Stet's word for what whitespace is, for Unicode's categories and case folding, and for its generator's picks being fair. They show that the interval is the bootstrap's, and not that it holds the true difference 95% of the time. Tests count the false winners between equally good systems, on 10 to 50 items, with and without optional words, and on 20 speakers whose rates vary.
 - Rates are compared as floats, after rounding.
 
 ### What's only tested
 
 - That invalid notation and split words are refused, and with which fault and place. Accepting and refusing are compared with a separate reader, on generated text and on every text of up to five marks, letters and spaces.
+- That what's ignored doesn't change a refusal's fault or place.
+- Which characters are punctuation, and that no whitespace or punctuation has another case, which the proof about case relies on. Both are tried on every character.
 - The estimate of luck, against a model that works out the true chance, on 17 to 130 items.
 - The lists of mistakes and their order, against a plain count.
 - Which of two equally good alignments is shown, and that a missed choice of words is blamed on the first.

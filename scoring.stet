@@ -5,7 +5,8 @@
 //     Console.print(grade.report())
 //
 // `Reference.align` grades one output, `grade` a collection, and `compare` two systems. Where
-// items share a speaker or a document, use `grade_by_group` and `compare_by_group`.
+// items share a speaker or a document, use `grade_by_group` and `compare_by_group`. To ignore
+// case or punctuation, pass an `Ignoring` both to `Reference.words` and to `words`.
 
 pub module
 
