@@ -87,8 +87,6 @@ fn take_last(edit text: Str) -> Char? {
 
   spec was = text
   last = text.next_back()
-  proof utf8_chars_cut(was.bytes, text.size)
-  prove if last is some(char) { chars_of(was[text.size..]) == [char] }
   proof chars_are_cut(was, text.size)
   last
 }

@@ -84,7 +84,6 @@ fn build(pieces: [(Size, Piece)], unit: Unit, ignoring: Ignoring) -> Reference f
   for done, (at, piece) in pieces {
     // The graph so far has the readings of the text so far.
     invariant builder.stands_for(expand_pieces(pieces[..done], unit))
-    invariant builder.ignoring == ignoring
 
     builder.add_piece(piece, at, unit, proof_only(expand_pieces(pieces[..done], unit)))
   }

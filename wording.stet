@@ -231,7 +231,6 @@ pub proof fn ignored_punctuation_changes_nothing(
   claim characters(marked, ignoring) == characters(plain, ignoring)
 
   edge_punctuation_goes(ignoring, before, added, after)
-  prove before + after == chars_of(plain)
 }
 
 // No mistake is hidden: a word loses nothing from inside it, and keeps its case unless that's

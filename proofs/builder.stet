@@ -327,7 +327,6 @@ proof fn space_is_covered(was: Builder, now: Builder, state: Expansion) {
   prove every tokens: List<Text> {
     now.ends.agree_on(now.nodes, next.wordings, state.unit, was.ignoring, tokens)
   } by {
-    prove was.ends.agree_on(was.nodes, state.wordings, state.unit, was.ignoring, tokens)
     space_gives(was.ignoring, state.wordings, state.unit, tokens)
   }
 }
@@ -364,7 +363,6 @@ proof fn word_is_covered(was: Builder, now: Builder, state: Expansion, word: Str
       )
     }
 
-    prove was.ends.agree_on(was.nodes, state.wordings, :word, was.ignoring, tokens)
     word_gives(was.ignoring, state.wordings, chars_of(word), tokens)
   }
 
@@ -447,7 +445,6 @@ proof fn punctuation_is_covered(was: Builder, now: Builder, state: Expansion, ch
       )
     }
 
-    prove was.ends.agree_on(was.nodes, state.wordings, :character, was.ignoring, tokens)
     punctuation_gives(was.ignoring, state.wordings, char, tokens)
   }
 }

@@ -19,12 +19,6 @@ spec fn codes_of(chars: [Char]) -> [Int] { chars.map(char => Int(u32(char))) }
 proof fn codes_decide_chars(text: Str, chars: [Char]) {
   claim codes_of(chars_of(text)) == utf8_chars(text.bytes)
   claim if codes_of(chars) == utf8_chars(text.bytes) { chars == chars_of(text) }
-
-  prove if codes_of(chars) == codes_of(chars_of(text)) {
-    every at, char in chars {
-      codes_of(chars)[at] == codes_of(chars_of(text))[at] and char == chars_of(text)[at]
-    }
-  }
 }
 
 proof fn chars_are_cut(text: Str, at: Int) {
@@ -157,7 +151,6 @@ proof fn edge_punctuation_goes(ignoring: Ignoring, before: [Char], char: Char, a
     words_are_trimmed_alone(ignoring, before, [char] + after)
     words_are_trimmed_alone(ignoring, before, after)
     leading_punctuation_goes(ignoring, char, after)
-    prove before + [char] + after == before + ([char] + after)
   } else if after.size > 0 {
     words_are_trimmed_alone(ignoring, before + [char] + [after[0]], after[1..])
     words_are_trimmed_alone(ignoring, before + [after[0]], after[1..])
