@@ -128,7 +128,10 @@ For every call that returns:
 
 - **References.** Valid notation is accepted, except that by words a bracket mustn't split a word. The reference then permits the readings that were written, without their bars' layout, and no others. wording.stet defines the notation for these claims, and shows that `[grey | gray]` means what `[grey|gray]` does, wherever it stands. `Reference.exact` permits just its tokens.
 - **No errors.** An output has no errors exactly when it's a permitted reading. `scoring.words` and `scoring.characters` split an output just as a reading is split. So any text that you get by making a reference's choices is counted as having no errors (proved.stet).
-- **Ignoring.** Those two hold whatever is ignored, of the tokens that are left, and the same references are refused. If case is ignored, changing an output's case doesn't change its tokens. If punctuation is, nor does adding a mark at a word's start or end, or by itself. A word with no ignored punctuation at either end is kept whole, and is folded just if case is ignored. Which characters are punctuation is only tested.
+- **Ignoring.** The two rules above also hold for the tokens that are left when case or punctuation is ignored. What's ignored never changes which references are refused.
+  - If case is ignored, replacing a character with one that has the same simple case folding doesn't change an output's tokens. That doesn't cover every change of case: `Straße` still differs from `STRASSE`, and the Turkish `ışık` from `IŞIK`.
+  - If punctuation is ignored, adding it at a word's start or end, or as a word of its own, doesn't change an output's tokens.
+  - Nothing else is ignored. A word loses nothing from inside it, and keeps its case unless you ask.
 - **Alignment.** It covers the whole output and a permitted reading, and no other alignment with any permitted reading is more favorable.
 - **Counts.** Matches, substitutions and omissions add up to the chosen reading's length, and matches, substitutions and extras to the output's.
 - **Grades.** A grade aligns each output with its own reference, and fails only if their numbers differ. Its counts are the sums of the items' counts, and its rate is worked out from those sums.
@@ -142,6 +145,7 @@ For every call that returns:
 ### Where the proofs stop
 
 - They don't say that a call returns. Indexes, overflow and the links in a reference's graph are checked at run time wherever they aren't proved.
+- The rules on right text having no errors assume that you make a reference and split its output in the same way: both by words or both by characters, with the same `Ignoring`. Nothing checks that, and a mismatch gives wrong counts with no warning.
 - They take Stet's word for what whitespace is, for Unicode's categories and case folding, and for its generator's picks being fair. They show that the interval is the bootstrap's, and not that it holds the true difference 95% of the time. Tests count the false winners between equally good systems, on 10 to 50 items, with and without optional words, and on 20 speakers whose rates vary.
 - Rates are compared as floats, after rounding.
 
