@@ -1,0 +1,66 @@
+#!/bin/sh
+# Proves and releases separate programs that add the package as README.md says. Stet proves a
+# package's claims again inside each caller, where they can fail though they pass here.
+# Run it from the package's folder. It takes a few minutes.
+set -eu
+
+package=$PWD
+work=$(mktemp -d)
+trap 'rm -rf "$work"' EXIT
+
+stet new "$work/caller" tool empty > /dev/null
+cd "$work/caller"
+stet add "$package" local/scoring > /dev/null
+
+failures=0
+
+# Releases the program on standard input, whose output has to start with the line $2.
+check() {
+  cat > src/main.stet
+  if ! stet release > "$work/log" 2>&1; then
+    echo "FAILED: $1"
+    cat "$work/log"
+    failures=$((failures + 1))
+  elif [ "$(out/main | head -n 1)" != "$2" ]; then
+    echo "FAILED: $1 doesn't print $2"
+    failures=$((failures + 1))
+  else
+    echo "released: $1"
+  fi
+}
+
+unrelated_claim='
+fn capped(n: Int) -> Int {
+  claim result <= 100
+
+  min(n, 100)
+}'
+
+for unit in words characters; do
+  for ignoring in '' ', scoring.Ignoring { case: true, punctuation: true }'; do
+    check "an unrelated claim, by $unit$ignoring" 1 << END
+import local/scoring { Reference }
+$unrelated_claim
+
+fn main() {
+  reference = Reference.$unit("a (b)"$ignoring)
+  output = scoring.$unit("a c"$ignoring)
+  Console.print("{capped(reference.align(output).counts().errors())}")
+}
+END
+  done
+done
+
+check "a claim about exact references" 0 << 'END'
+import local/scoring { Reference }
+
+fn errors_against_itself(tokens: [Text]) -> Int {
+  claim result == 0
+
+  Reference.exact(tokens).align(tokens).counts().errors()
+}
+
+fn main() { Console.print("{errors_against_itself(["a", "(b)"])}") }
+END
+
+[ "$failures" = 0 ]
