@@ -63,4 +63,20 @@ fn errors_against_itself(tokens: [Text]) -> Int {
 fn main() { Console.print("{errors_against_itself(["a", "(b)"])}") }
 END
 
+check "a claim on each promise" "[0, 0, 1, 0, 6, 6, 0, 6]" << END
+$(sed 's#^import scoring#import local/scoring#' "$package/slow/promises.stet")
+END
+
+# An example has to print the same with the claim as without it.
+for number in $(seq "$(grep -c '^```stet$' "$package/README.md")"); do
+  example=$(awk -v wanted="$number" '
+    /^```/ { inside = ($0 == "```stet" && ++seen == wanted); next }
+    inside' "$package/README.md")
+  printf '%s\n' "$example" > src/main.stet
+  check "README.md's example $number" "$(stet run 2> /dev/null | sed -n 1p)" << END
+$example
+$unrelated_claim
+END
+done
+
 [ "$failures" = 0 ]
