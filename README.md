@@ -26,6 +26,8 @@ fn main() {
 
 demo/main.stet is a longer example, which has a winner.
 
+Your program can have claims of its own, and rest them on [the package's](#whats-proved), as slow/promises.stet does. Stet then proves the package's again with yours, which takes up to a minute or two the first time.
+
 ## References
 
 | Write | For |
@@ -151,6 +153,7 @@ For every call that returns:
 
 ### What's only tested
 
+- That a separate program with claims can be proved and released. slow/callers.sh tries the examples above and one that relies on each part of the package. `stet test` doesn't run it, so run it after you change a claim or a proof.
 - That invalid notation and split words are refused, and with which fault and place. Accepting and refusing are compared with a separate reader, on generated text and on every text of up to five marks, letters and spaces.
 - That what's ignored doesn't change a refusal's fault or place.
 - Which characters are punctuation, and that no whitespace or punctuation has another case, which the proof about case relies on. Both are tried on every character.

@@ -127,14 +127,14 @@ spec fn generator_for(resampling: Resampling, items: [Pair], draw: Int) -> rando
 
 // The next items that a generator picks. Each time, it picks from all of them.
 spec fn picks(start: random.Rng, items: [Pair], count: Int) -> [Pair] {
-  if not 0 < count <= items.size { return [] }
+  if not 0 < count <= items.size <= Size.max_items() { return [] }
   var rng = after_picks(start, items, count - 1)
   at = rng.below(items.size)
   picks(start, items, count - 1) + [items[at]]
 }
 
 spec fn after_picks(start: random.Rng, items: [Pair], count: Int) -> random.Rng {
-  if not 0 < count <= items.size { return start }
+  if not 0 < count <= items.size <= Size.max_items() { return start }
   var rng = after_picks(start, items, count - 1)
   _ = rng.below(items.size)
   rng

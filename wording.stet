@@ -188,6 +188,7 @@ spec fn Ignoring.has_begun_word(self, wording: [Char]) -> Bool {
 
 // Grading sees only an output's tokens, so two outputs that are split alike get the same results.
 pub proof fn ignored_case_changes_nothing(first: Str, second: Str, ignoring: Ignoring) {
+  require fits(first), fits(second)
   require ignoring.case, differ_only_in_case(chars_of(first), chars_of(second))
 
   claim words(first, ignoring) == words(second, ignoring)
@@ -223,6 +224,7 @@ pub proof fn ignored_punctuation_changes_nothing(
   spec before = chars_of(plain)[..at]
   spec after = chars_of(plain)[at..]
 
+  require fits(plain), fits(marked)
   require at <= chars_of(plain).size, chars_of(marked) == before + [added] + after
   require ignoring.punctuation, is_punctuation(added), not added.is_space()
   require not (ends_in_letter(before) and starts_with_letter(after))
@@ -238,12 +240,14 @@ pub proof fn ignored_punctuation_changes_nothing(
 pub proof fn nothing_else_is_ignored(word: Str, ignoring: Ignoring) {
   spec chars = chars_of(word)
 
-  require is_word(chars)
+  require fits(word), is_word(chars)
   require not ignoring.punctuation
     or not (is_punctuation(chars[0]) or is_punctuation(chars[chars.size - 1]))
 
-  claim words(word, ignoring)
-    == [bytes_of(chars.map(char => if ignoring.case { unicode.fold_char(char) } else { char }))]
+  claim if words(word, ignoring) returns tokens {
+    tokens
+      == [bytes_of(chars.map(char => if ignoring.case { unicode.fold_char(char) } else { char }))]
+  }
 
   inner_punctuation_stays(ignoring, chars)
   word_is_one_token([], chars, ignoring)

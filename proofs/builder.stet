@@ -151,7 +151,14 @@ spec fn is_word(chars: [Char]) -> Bool {
 
 spec fn bytes_of(chars: [Char]) -> [u8] { chars.flat_map(char => "{char}".bytes) }
 
-proof fn chars_spell_text(text: Str) { claim bytes_of(chars_of(text)) == text.bytes }
+proof fn chars_spell_text(text: Str) {
+  require fits(text)
+  claim bytes_of(chars_of(text)) == text.bytes
+
+  spelling_decodes(chars_of(text))
+  codes_decide_chars(text, [])
+  utf8_back(bytes_of(chars_of(text)), text.bytes)
+}
 
 proof fn word_is_one_token(wording: [Char], word: [Char], ignoring: Ignoring) {
   require is_word(word), not ends_in_letter(wording)
@@ -336,7 +343,7 @@ proof fn word_is_covered(was: Builder, now: Builder, state: Expansion, word: Str
   spec token = was.ignoring.spelling(was.ignoring.trimmed(chars_of(word)))
 
   require was.stands_for(state), now.follows(was), now.groups == was.groups
-  require state.unit == :word, is_word(chars_of(word)), was.ends.touching is none
+  require state.unit == :word, fits(word), is_word(chars_of(word)), was.ends.touching is none
   require now.ends.are_touching(now.nodes)
   require every tokens: List<Text> {
     node_reads(now.nodes, now.ends.touching, tokens)

@@ -17,12 +17,14 @@ spec fn codes_of(chars: [Char]) -> [Int] { chars.map(char => Int(u32(char))) }
 
 // std's lemmas about UTF-8 speak of code points, and not of Chars.
 proof fn codes_decide_chars(text: Str, chars: [Char]) {
+  require fits(text)
+
   claim codes_of(chars_of(text)) == utf8_chars(text.bytes)
   claim if codes_of(chars) == utf8_chars(text.bytes) { chars == chars_of(text) }
 }
 
 proof fn chars_are_cut(text: Str, at: Int) {
-  require 0 <= at <= text.size, text.is_boundary(at)
+  require fits(text), 0 <= at <= text.size, text.is_boundary(at)
   claim chars_of(text) == chars_of(text[..at]) + chars_of(text[at..])
 
   utf8_chars_cut(text.bytes, at)
@@ -32,7 +34,7 @@ proof fn chars_are_cut(text: Str, at: Int) {
 }
 
 proof fn spelled_text_has_chars(text: Str, chars: [Char]) {
-  require text.bytes == bytes_of(chars)
+  require fits(text), text.bytes == bytes_of(chars)
   claim chars_of(text) == chars
 
   spelling_decodes(chars)

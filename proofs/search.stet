@@ -145,6 +145,7 @@ proof fn token_row_is_best(
 
 // The steps that a table's moves give for one of its cells.
 spec fn path(nodes: [Node], output: [Text], moves: [List<Move>], at: Int, column: Int) -> [Step] {
+  require all_fit(output)
   decreases at + column
 
   if not (0 <= at < nodes.size and 0 <= column <= output.size) { return [] }
@@ -177,7 +178,7 @@ proof fn path_is_best(
     0 <= at < nodes.size,
     0 <= column <= output.size,
     moves.size == nodes.size
-  require every i, row in moves { are_best_moves(nodes, output, gains, i, row) }
+  require all_fit(output), every i, row in moves { are_best_moves(nodes, output, gains, i, row) }
   decreases at + column
 
   spec steps = path(nodes, output, moves, at, column)
@@ -303,11 +304,15 @@ proof fn best_score_is_no_worse(
 }
 
 spec fn all_matched(tokens: [Text]) -> [Step] {
+  require all_fit(tokens)
+
   last = tokens.last() else return []
   all_matched(tokens[..tokens.size - 1]) + [Step.matched(last)]
 }
 
 proof fn all_matched_spells(tokens: [Text]) {
+  require all_fit(tokens)
+
   claim reading_of(all_matched(tokens)) == tokens and output_of(all_matched(tokens)) == tokens
   claim errors_in(all_matched(tokens)) == 0
 

@@ -23,6 +23,25 @@ fn errors_by_characters(reference: Str, output: Str, ignoring: Ignoring) -> Int 
     .errors()
 }
 
+// The package's lemmas can be cited too.
+pub fn tokens_in_one_word(word: Str, marked: Str) -> Int {
+  spec chars = word.chars.remaining()
+  spec is_word = chars.size > 0 and every char in chars { not char.is_space() }
+
+  claim if is_word { result == 1 }
+
+  proof if is_word { scoring.nothing_else_is_ignored(word, Ignoring {}) }
+  proof scoring.spacing_a_bar_changes_nothing(['a'], ['b'])
+  proof scoring.ignored_case_changes_nothing(word, word, Ignoring { case: true })
+  proof if marked.chars.remaining() == chars + ['!'] {
+    scoring.ignored_punctuation_changes_nothing(word, marked, chars.size, '!', Ignoring {
+      punctuation: true,
+    })
+  }
+
+  scoring.words(word).size
+}
+
 fn errors_against_exact(tokens: [Text], output: [Text]) -> Int {
   claim (result == 0) == (tokens == output)
 
