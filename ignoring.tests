@@ -66,6 +66,32 @@ test "symbols, and the marks that can be said aloud, still count" {
   expect words("(@a) -- .5 ％ ‐b a_b_", both) == ["@a", "--", "5", "b", "a_b"]
 }
 
+test "a wrong number is an error, though it differs only in a mark" {
+  (reference, output) = each(("take .5 mg", "take 5 mg"), ("–5", "5"), ("50％", "50"))
+  expect by_words(reference, output, both).counts.errors() == 1
+  expect by_characters(reference, output, both).counts.errors() == 1
+}
+
+test "a number keeps its point and its dash, and loses the punctuation around them" {
+  result = by_words("take .5 mg", "take 5 mg", both)
+  expect result.confusions() == [Confusion { expected: ".5", produced: "5", count: 1 }]
+  expect result.counts == Counts { matches: 2, substitutions: 1 }
+  expect by_words("take .5 mg", "Take (.5) mg.", both).counts == Counts { matches: 3 }
+  expect words("“–5,” –.35. ...5 5. .a – 5 50％. 50٪", both)
+    == ["–5", "–.35", ".5", "5", "a", "5", "50％", "50٪"]
+}
+
+test "by characters, a point is kept in just the readings where it starts a number" {
+  expect by_characters("[.|0.]5 mg.", ".5 mg", only_punctuation).counts == Counts { matches: 5 }
+
+  result = by_characters("[.|0.]5 mg.", "5 mg", only_punctuation)
+  expect result.counts == Counts { matches: 4, omissions: 1 }
+  expect result.omitted_tokens() == [TokenCount { token: ".", count: 1 }]
+
+  (output, errors) = each((".5", 0), ("a", 0), ("5", 1))
+  expect by_characters(".[5|a]", output, only_punctuation).counts.errors() == errors
+}
+
 test "punctuation is category P, but for five characters" {
   ranges = unicode.category_ranges("P") else panic("P is a category")
   var expected = List<Int>(), dropped = List<Int>()
