@@ -210,6 +210,18 @@ test "two outputs that differ only in what's ignored get the same results" (
   expect by_characters(reference, varied, ignoring) == by_characters(reference, plain, ignoring)
 }
 
+test "a number is left just as it was written, whatever punctuation is around it" (digits: u16) {
+  sign = each("", "-", "–")
+  point = each("", ".", "0.")
+  unit = each("", "%", "％", "﹪", "٪", "‰", "‱")
+  (before, after) = each(("", ""), ("“", ".”"), ("–¿", "–"))
+  number = "{sign}{point}{digits}{unit}"
+  text = "{before}{number}{after}"
+  expect words(text, both) == [number] and characters(text, both) == characters(number)
+  expect Reference.words(text, both).align([number]).counts() == Counts { matches: 1 }
+  expect Reference.characters(text, both).align(characters(number)).counts().errors() == 0
+}
+
 test "folding is final, and changes no whitespace or punctuation" {
   for code in 0..=0x10ffff {
     char = Char.of(u32(code)) else continue

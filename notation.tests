@@ -229,6 +229,29 @@ test "with both ignored, every short text is read or refused as the model says" 
   }
 }
 
+test "every short text of digits, points and dashes is read and split as the model says" {
+  ignoring = Ignoring { punctuation: true }
+  (before, alphabet, after) = each(
+    ("", "5a.–, ", ""),
+    ("", "5.– ()", "5"),
+    ("(a )[", "5.–, |", "].5"),
+    ("[–|a|.][", "5.–, |", "](,)5"),
+  )
+
+  var texts: List<Text> = [""]
+  for _ in 0..5 {
+    texts = texts.flat_map(text => alphabet.char_list().map(char => "{text}{char}"))
+    wrong = texts.map(text => before + text + after).filter(text => {
+      left = without(text, false, true)
+      words(text, ignoring) != split_words(left)
+        or characters(text, ignoring) != split_characters(left)
+        or not Unit.all.all(unit => agrees_with_model(text, unit, ignoring))
+    })
+
+    expect wrong.first_items(3) == []
+  }
+}
+
 test "whatever is ignored, outputs are split as the model splits them" (
   text: Text,
   draft: Draft,

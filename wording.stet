@@ -235,14 +235,15 @@ pub proof fn ignored_punctuation_changes_nothing(
   edge_punctuation_goes(ignoring, before, added, after)
 }
 
-// No mistake is hidden: a word loses nothing from inside it, and keeps its case unless that's
-// ignored.
+// No mistake is hidden: a word loses nothing from inside it, a number keeps the point or the dash
+// that it starts with, and case is kept unless that's ignored.
 pub proof fn nothing_else_is_ignored(word: Str, ignoring: Ignoring) {
   spec chars = chars_of(word)
 
   require fits(word), is_word(chars)
   require not ignoring.punctuation
-    or not (is_punctuation(chars[0]) or is_punctuation(chars[chars.size - 1]))
+    or ((starts_with_marked_number(chars) or not is_punctuation(chars[0]))
+      and not is_punctuation(chars[chars.size - 1]))
 
   claim if words(word, ignoring) returns tokens {
     tokens
@@ -251,6 +252,13 @@ pub proof fn nothing_else_is_ignored(word: Str, ignoring: Ignoring) {
 
   inner_punctuation_stays(ignoring, chars)
   word_is_one_token([], chars, ignoring)
+}
+
+spec fn starts_with_marked_number(chars: [Char]) -> Bool {
+  match chars {
+    ['–', '.', next, ..] | ['–' | '.', next, ..] => next.is_digit()
+    else => false
+  }
 }
 
 // By words, a token is a run of letters, where a letter is anything but whitespace. By characters,

@@ -28,6 +28,10 @@ pub table Letters | written: Str {
   capitals        | "AÉ"
   comma           | ","
   quoted          | "“B.a-”"
+  digit           | "5"
+  point           | "."
+  dash            | "–"
+  share           | "0‰"
 }
 
 pub table Space | written: Str {
@@ -158,7 +162,10 @@ pub fn without(text: Str, case: Bool, punctuation: Bool) -> Text {
       chars = word.char_list().map(char => if case { unicode.fold_char(char) } else { char })
       first = chars.find_where(char => not (punctuation and is_punctuation(char))) else 0
       last = chars.find_last_where(char => not (punctuation and is_punctuation(char))) else -1
-      Text.from_chars(chars[first..last + 1])
+      (before, core) = (Text.from_chars(chars[..first]), Text.from_chars(chars[first..last + 1]))
+      if core.get(0) is not some('0'..='9') { return core }
+      marks: List<Text> = ["–.", "–", "."]
+      (marks.first_where(mark => before.ends_with(mark)) else "") + core
     })
     .filter(word => not word.is_empty())
     .join(" ")
@@ -166,5 +173,5 @@ pub fn without(text: Str, case: Bool, punctuation: Bool) -> Text {
 
 fn is_punctuation(char: Char) -> Bool {
   ["Pc", "Pd", "Ps", "Pe", "Pi", "Pf", "Po"].has(unicode.category(char).label)
-    and not "#%&@-".contains("{char}")
+    and not "#%&@-％﹪٪‰‱".contains("{char}")
 }
