@@ -17,7 +17,9 @@ None.
 11. With groups, a winner is named only when resampling whole groups excludes a tie, and swapping whole groups shows that the gap in errors is unlikely to be luck.
 12. Two outputs that differ only in what's ignored get the same results.
 13. The same references are refused, with the same reason and place, whatever is ignored.
-14. Nothing is ignored unless the caller asks. Programs written before they could ask still build, and get the same results and reports, as fast.
+14. Nothing is ignored unless the caller asks. Programs written before they could ask still build, and run as fast.
+15. Ignoring punctuation never drops a percent, per mille or per ten thousand sign that README.md lists, nor the `–.`, `–` or `.` that a number starts with.
+16. A program that adds the package can be proved and released with claims of its own, and can rest them on the package's.
 
 ## Other rules
 - `[noise]` is refused, since with no bar it could mean a required word, an optional one or a label. So is a bar that isn't directly inside square brackets, and a backslash before anything but a mark.
@@ -25,7 +27,8 @@ None.
 - An error's place counts bytes in the text as written, layout included. A backslash before layout, as in `a\ | b`, is refused.
 - By characters, a bracket may split a word, as in `gr[e | a]y`. A character is a Unicode code point.
 - By characters, a word's edges are those of each reading, so where punctuation is ignored, `a.(b)` permits `a` and `a.b`, but not `ab`.
-- Only the ASCII `#`, `%`, `&`, `@` and `-` are spared from being punctuation, so other dashes and the full-width `％` aren't. Of the escaped marks, the brackets and the backslash are punctuation, and the bar isn't.
+- By characters, a number's marks are those of each reading too, so `.[5|a]` permits `.5` and `a`, but not `5`.
+- Only the marks that README.md lists are spared from being punctuation, so other dashes and the full-width `＃` aren't. A point or an en dash before another script's digit is ignored. Of the escaped marks, the brackets and the backslash are punctuation, and the bar isn't.
 - Whitespace between two bars is layout if it is for either, so `x[a | | b]y` and `x[a | |b]y` both permit `xy`.
 - The most favorable reading is the one with the fewest errors, even if another would give a lower rate. For `[a | b c d e f]`, the output `b c` is graded against `a`, with 2 errors (200%), and not against the other reading, with 3 (60%).
 - Saying optional words lengthens the reading, and so lowers the rate.

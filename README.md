@@ -66,8 +66,9 @@ fn main() {
 ```
 
 - **Case.** Each character is replaced by its Unicode simple case folding. Accents still count, and `ß` doesn't match `ss`.
-- **Punctuation** is Unicode's general category P, except for `#`, `%`, `&`, `@` and `-`, which can be said aloud. Symbols such as `$` and `+` aren't punctuation.
-- **Each word** loses all the punctuation at its start and end, so `"Well,"` becomes `Well`, and `.5` becomes `5`. What's inside it stays, as in `it's` and `3.5`. A word of nothing but punctuation disappears. By characters, there's still one space between the words that remain, and none at the ends. Only whitespace ends a word, so text that's written without spaces, as Chinese is, keeps all but its outermost punctuation.
+- **Punctuation** is Unicode's general category P, except for `#`, `%`, `&`, `@`, `-`, `％`, `﹪`, `٪`, `‰` and `‱`, which can be said aloud. Symbols such as `$` and `+` aren't punctuation.
+- **Each word** loses the punctuation at its start and end, so `"Well,"` becomes `Well`. What's inside it stays, as in `it's` and `3.5`. A word of nothing but punctuation disappears. By characters, there's still one space between the words that remain, and none at the ends. Only whitespace ends a word, so text that's written without spaces, as Chinese is, keeps all but its outermost punctuation.
+- **A number** keeps its point and its en dash. At a word's start, a `–.`, `–` or `.` stays if it comes directly before a digit from 0 to 9, so `.5` and `–5` both differ from `5`. Any punctuation before that still goes. The rule can't tell a decimal point from other dots, so `...5` becomes `.5`.
 - **The notation** keeps its meaning, and an escaped mark is a character like any other. The same references are refused, so by words you still write `[two, | 2,]` and not `[two | 2],`.
 
 All results come from the tokens that are left, and alignments and reports show those. `Reference.exact` ignores nothing. By words, ignoring both adds about a tenth to the time for English, and a third for long Russian words. By characters, it adds a tenth at most.
@@ -132,8 +133,8 @@ For every call that returns:
 - **No errors.** An output has no errors exactly when it's a permitted reading. `scoring.words` and `scoring.characters` split an output just as a reading is split. So any text that you get by making a reference's choices is counted as having no errors (proved.stet).
 - **Ignoring.** The two rules above also hold for the tokens that are left when case or punctuation is ignored. What's ignored never changes which references are refused.
   - If case is ignored, replacing a character with one that has the same simple case folding doesn't change an output's tokens. That doesn't cover every change of case: `Straße` still differs from `STRASSE`, and the Turkish `ışık` from `IŞIK`.
-  - If punctuation is ignored, adding it at a word's start or end, or as a word of its own, doesn't change an output's tokens.
-  - Nothing else is ignored. A word loses nothing from inside it, and keeps its case unless you ask.
+  - If punctuation is ignored, adding it at a word's start or end, or as a word of its own, doesn't change an output's tokens, unless it's a mark that a number keeps.
+  - Nothing else is ignored. A word loses nothing from inside it, a number keeps the `–.`, `–` or `.` that it starts with, and case is kept unless you ask.
 - **Alignment.** It covers the whole output and a permitted reading, and no other alignment with any permitted reading is more favorable.
 - **Counts.** Matches, substitutions and omissions add up to the chosen reading's length, and matches, substitutions and extras to the output's.
 - **Grades.** A grade aligns each output with its own reference, and fails only if their numbers differ. Its counts are the sums of the items' counts, and its rate is worked out from those sums.
@@ -156,7 +157,7 @@ For every call that returns:
 - That a separate program with claims can be proved and released. slow/callers.sh tries the examples above and one that relies on each part of the package. `stet test` doesn't run it, so run it after you change a claim or a proof.
 - That invalid notation and split words are refused, and with which fault and place. Accepting and refusing are compared with a separate reader, on generated text and on every text of up to five marks, letters and spaces.
 - That what's ignored doesn't change a refusal's fault or place.
-- Which characters are punctuation, and that no whitespace or punctuation has another case, which the proof about case relies on. Both are tried on every character.
+- Which characters are punctuation, and that no whitespace, punctuation or digit has another case, which the proof about case relies on. Both are tried on every character.
 - The estimate of luck, against a model that works out the true chance, on 17 to 130 items.
 - The lists of mistakes and their order, against a plain count.
 - Which of two equally good alignments is shown, and that a missed choice of words is blamed on the first.

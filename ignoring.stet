@@ -8,7 +8,8 @@ pub data Ignoring {
   case: Bool = false,
 
   // Each word loses the punctuation at its start and end, but not what's inside it. Punctuation is
-  // Unicode's general category P, except for # % & @ and -, which can be said aloud.
+  // Unicode's general category P, except for # % & @ - ％ ﹪ ٪ ‰ and ‱, which can be said aloud.
+  // A number keeps the point or the en dash that it starts with, as in .5, –5 and –.5.
   punctuation: Bool = false,
 }
 
@@ -16,12 +17,13 @@ fn Ignoring.fold(self, char: Char) -> Char {
   if @case { unicode.fold_char(char) } else { char }
 }
 
-// Whether this character is dropped from the start or the end of a word.
+// Whether this character is dropped from the start or the end of a word, unless it starts a number.
 fn Ignoring.trims(self, char: Char) -> Bool { @punctuation and is_punctuation(char) }
 
 fn is_punctuation(char: Char) -> Bool {
   match unicode.category(char) {
-    :other_punctuation | :dash_punctuation => char is not '#' | '%' | '&' | '@' | '-'
+    :other_punctuation | :dash_punctuation =>
+      char is not '#' | '%' | '&' | '@' | '-' | '％' | '﹪' | '٪' | '‰' | '‱'
     :open_punctuation | :close_punctuation | :initial_punctuation | :final_punctuation => true
     :connector_punctuation => true
     else => false
@@ -60,7 +62,7 @@ fn Ignoring.trim(self, word: Str) -> Str {
   claim if has_no_space(chars_of(word)) { chars_of(result) == @trimmed(chars_of(word)) }
 
   var core = word, rest = word
-  while rest.next_char() is some(char) and @trims(char) {
+  while rest.next_char() is some(char) and @trims(char) and not starts_number(char, rest) {
     invariant core == rest and @trims_alike(chars_of(word), chars_of(core))
 
     proof leading_punctuation_goes(self, char, chars_of(rest))
@@ -70,13 +72,22 @@ fn Ignoring.trim(self, word: Str) -> Str {
   rest = core
   while take_last(edit rest) is some(char) and @trims(char) {
     invariant core == rest and @trims_alike(chars_of(word), chars_of(core))
-    invariant if chars_of(core).first() is some(first) { not @trims(first) }
+    invariant @keeps_start(chars_of(core))
 
     core = rest
   }
 
   proof inner_punctuation_stays(self, chars_of(core))
   core
+}
+
+// Whether this character and the text after it begin with a digit's ".", "–" or "–.".
+fn starts_number(first: Char, after: Str) -> Bool {
+  claim result == starts_with_marked_number([first] + chars_of(after))
+
+  var rest = after, next = rest.next_char()
+  if first == '–' and next is some('.') { next = rest.next_char() }
+  first is '–' | '.' and next is some('0'..='9')
 }
 
 fn take_last(edit text: Str) -> Char? {

@@ -63,7 +63,7 @@ test "punctuation inside a word stays" {
 
 test "symbols, and the marks that can be said aloud, still count" {
   expect by_words("-5 & C# $3", "5 c 3", both).counts == Counts { substitutions: 3, omissions: 1 }
-  expect words("(@a) -- .5 ％ ‐b a_b_", both) == ["@a", "--", "5", "b", "a_b"]
+  expect words("(@a) -- .5 ％ ‐b a_b_", both) == ["@a", "--", ".5", "％", "b", "a_b"]
 }
 
 test "a wrong number is an error, though it differs only in a mark" {
@@ -92,7 +92,7 @@ test "by characters, a point is kept in just the readings where it starts a numb
   expect by_characters(".[5|a]", output, only_punctuation).counts.errors() == errors
 }
 
-test "punctuation is category P, but for five characters" {
+test "punctuation is category P, but for ten characters" {
   ranges = unicode.category_ranges("P") else panic("P is a category")
   var expected = List<Int>(), dropped = List<Int>()
   for range in ranges.chunks(2) {
@@ -104,7 +104,8 @@ test "punctuation is category P, but for five characters" {
     if only_punctuation.word_left("{char}").is_empty() { dropped.push(code) }
   }
 
-  expect dropped == expected.filter(code => code is not 0x23 | 0x25 | 0x26 | 0x40 | 0x2d)
+  spared = [0x23, 0x25, 0x26, 0x40, 0x2d, 0xff05, 0xfe6a, 0x66a, 0x2030, 0x2031]
+  expect dropped == expected.filter(code => not spared.has(code))
 }
 
 test "a word of nothing but punctuation disappears" {
@@ -194,7 +195,10 @@ data Said { word: notation_model.Letters, before: Mark, after: Mark, is_capitali
 fn Said.written(self, ignoring: Ignoring) -> Text {
   word = @word.written
   cased = if ignoring.case and @is_capitalized { unicode.upper(word) } else { Text(word) }
-  if ignoring.punctuation { "{@before.written}{cased}{@after.written}" } else { cased }
+
+  // A point directly before a digit isn't ignored.
+  before = if @before is :stop and word[0].is_digit() { ".(" } else { @before.written }
+  if ignoring.punctuation { "{before}{cased}{@after.written}" } else { cased }
 }
 
 test "two outputs that differ only in what's ignored get the same results" (
@@ -222,13 +226,15 @@ test "a number is left just as it was written, whatever punctuation is around it
   expect Reference.characters(text, both).align(characters(number)).counts().errors() == 0
 }
 
-test "folding is final, and changes no whitespace or punctuation" {
+test "folding is final, and changes no whitespace, punctuation or digit" {
   for code in 0..=0x10ffff {
     char = Char.of(u32(code)) else continue
     folded = only_case.fold(char)
     if folded == char { continue }
     expect only_case.fold(folded) == folded
-    expect [char, folded].all(each => not each.is_space() and not is_punctuation(each))
+    expect [char, folded].all(
+      each => not (each.is_space() or is_punctuation(each) or each.is_digit())
+    )
   }
 }
 

@@ -212,6 +212,12 @@ type Ends {
   // The touching ones as they are if their word goes on. Where punctuation is ignored, they then
   // keep what they'd lose if it ended here, as "a.(b)" permits "a" and "a.b".
   continued: Size? = none,
+
+  // The empty and spaced ones as they are if a number comes next, starting with a digit or with a
+  // point. They then keep a point or a dash that they'd lose otherwise, as ".[5|a]" permits ".5"
+  // and "a". Each is none if no reading would keep one.
+  before_digit: Size? = none,
+  before_point: Size? = none,
 }
 
 // A bracket that's open. `finished` has the ends of the alternatives that a bar has closed.
@@ -291,17 +297,43 @@ fn Builder.add_characters(edit self, letters: Str, state: ProofOnly<Expansion>) 
   }
 }
 
-// A space only becomes a token here, once it's known to stand between two characters.
 fn Builder.add_character(edit self, char: Char) {
+  if @ignoring.trims(char) { return @add_punctuation(char) }
+
+  start = @word_start(@ends, if char.is_digit() { @ends.before_digit } else { none })
+  @ends = Ends { empty: start, touching: @ends.continued }
+  @add_token("{@ignoring.fold(char)}")
+}
+
+// Punctuation is kept only inside a word, or at the start of a number.
+fn Builder.add_punctuation(edit self, char: Char) {
   token = "{@ignoring.fold(char)}"
-  if @ignoring.trims(char) {
-    if @ends.continued is some(from) { @ends.continued = @add(:token(from, token)) }
-    return
+  continued = @follow(@ends.continued, token)
+  start = match char {
+    '–' => @word_start(@ends, none)
+    '.' => @word_start(@ends, @ends.before_point)
+    else => none
   }
 
-  if @ends.spaced is some(spaced) { @ends.spaced = @add(:token(spaced, " ")) }
-  @ends.touching = @ends.continued
-  @add_token(token)
+  before_digit = @follow(start, token)
+  before_point = if char == '–' { before_digit } else { none }
+  @ends = Ends { ..@ends, continued, before_digit, before_point }
+}
+
+// Returns the node that a new word is built on, which is `marked` if there is one. A space only
+// becomes a token here, once a character is known to follow it.
+fn Builder.word_start(edit self, ends: Ends, marked: Size?) -> Size? {
+  claim extends(old @nodes, @nodes)
+  claim (result is none) == (marked is none and ends.empty is none and ends.spaced is none)
+  claim if ends.are_in(old @nodes) and is_node(old @nodes, marked) {
+    is_node(@nodes, result) and every tokens: List<Text> {
+      node_reads(@nodes, result, tokens) == ends.read_at_start(old @nodes, marked, tokens)
+    }
+  }
+
+  if marked is not none { return marked }
+  spaced = @follow(ends.spaced, " ")
+  @join(ends.empty, spaced)
 }
 
 // Adds a token to the end of every reading.
@@ -367,7 +399,25 @@ fn Builder.merge(edit self, a: Ends, b: Ends) -> Ends {
   // Each node costs the search a row, so the same two aren't joined again.
   is_same = a.continued == a.touching and b.continued == b.touching
   continued = if is_same { touching } else { @join(a.continued, b.continued) }
-  Ends { empty, touching, spaced, continued }
+  before_digit = @join_marked(a, a.before_digit, b, b.before_digit)
+  before_point = @join_marked(a, a.before_point, b, b.before_point)
+  Ends { empty, touching, spaced, continued, before_digit, before_point }
+}
+
+// If one side has a number's mark, the other side's readings have to be there without one.
+fn Builder.join_marked(edit self, a: Ends, a_marked: Size?, b: Ends, b_marked: Size?) -> Size? {
+  claim extends(old @nodes, @nodes)
+  claim if a.are_in(old @nodes)
+      and b.are_in(old @nodes)
+      and is_node(old @nodes, a_marked)
+      and is_node(old @nodes, b_marked) {
+    is_marked_join(old @nodes, a, a_marked, b, b_marked, @nodes, result)
+  }
+
+  if a_marked is none and b_marked is none { return none }
+  left = @word_start(a, a_marked)
+  right = @word_start(b, b_marked)
+  @join(left, right)
 }
 
 fn Builder.join_all(edit self, ends: Ends) -> Size {
@@ -393,6 +443,9 @@ fn Builder.join(edit self, a: Size?, b: Size?) -> Size? {
   right = b else return a
   if left == right { left } else { @add(:either(left, right)) }
 }
+
+// Returns a node with the readings of `from`, each followed by the token, or none if it has none.
+fn Builder.follow(edit self, from: Size?, token: Str) -> Size? { @add(:token(try from, token)) }
 
 fn Builder.add(edit self, take node: Node) -> Size {
   claim @nodes == old @nodes + [node] and result == old @nodes.size

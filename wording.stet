@@ -157,7 +157,8 @@ spec fn Ignoring.tokens_left(self, wording: [Char], unit: Unit) -> [[u8]] {
   tokens_of(@trimmed(wording), unit, self)
 }
 
-// Where punctuation is ignored, it only stays between two other letters of a word.
+// Where punctuation is ignored, it only stays between two other letters of a word, or as the marks
+// of a number that starts one.
 spec fn Ignoring.trimmed(self, wording: [Char]) -> [Char] {
   claim if not @punctuation { result == wording }
   claim if has_no_space(wording) { has_no_space(result) }
@@ -166,7 +167,23 @@ spec fn Ignoring.trimmed(self, wording: [Char]) -> [Char] {
   last = wording.last() else return []
   before = wording[..wording.size - 1]
   if last.is_space() { return @trimmed(before) + [last] }
-  if @trims(last) { @trimmed(before) } else { @trimmed(before) + @held_back(before) + [last] }
+  if @trims(last) { return @trimmed(before) }
+  marks = if last.is_digit() and not @has_begun_word(before) { number_marks(before) } else { [] }
+  @trimmed(before) + @held_back(before) + marks + [last]
+}
+
+// The "–.", "–" or "." that a wording ends with.
+spec fn number_marks(wording: [Char]) -> [Char] {
+  match last_two_of(wording) {
+    ('–', '.') => ['–', '.']
+    (_, '–') => ['–']
+    (_, '.') => ['.']
+    else => []
+  }
+}
+
+spec fn last_two_of(wording: [Char]) -> (Char, Char) {
+  (wording.get(wording.size - 2) else ' ', wording.last() else ' ')
 }
 
 // The punctuation that a wording ends with, unless its last word has nothing else.
@@ -202,18 +219,21 @@ pub proof fn ignored_case_changes_nothing(first: Str, second: Str, ignoring: Ign
   )
 }
 
-// A test shows that no whitespace or punctuation has another case.
+// A test shows that no whitespace, punctuation or digit has another case.
 spec fn differ_only_in_case(first: [Char], second: [Char]) -> Bool {
   first.size == second.size and every at in 0..first.size { is_recased(first[at], second[at]) }
 }
 
 spec fn is_recased(a: Char, b: Char) -> Bool {
-  a == b
-    or (unicode.fold_char(a) == unicode.fold_char(b)
-      and not (a.is_space() or b.is_space() or is_punctuation(a) or is_punctuation(b)))
+  a == b or (unicode.fold_char(a) == unicode.fold_char(b) and can_have_case(a) and can_have_case(b))
 }
 
-// `marked` is `plain` with one more mark, at the start or the end of a word, or by itself.
+spec fn can_have_case(char: Char) -> Bool {
+  not (char.is_space() or is_punctuation(char) or char.is_digit())
+}
+
+// `marked` is `plain` with one more mark, at the start or the end of a word, or by itself. The mark
+// isn't one that a number keeps.
 pub proof fn ignored_punctuation_changes_nothing(
   plain: Str,
   marked: Str,
@@ -228,6 +248,7 @@ pub proof fn ignored_punctuation_changes_nothing(
   require at <= chars_of(plain).size, chars_of(marked) == before + [added] + after
   require ignoring.punctuation, is_punctuation(added), not added.is_space()
   require not (ends_in_letter(before) and starts_with_letter(after))
+  require not starts_with_marked_number([added] + after)
 
   claim words(marked, ignoring) == words(plain, ignoring)
   claim characters(marked, ignoring) == characters(plain, ignoring)

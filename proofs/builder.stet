@@ -81,6 +81,15 @@ spec fn Ignoring.continues(self, wordings: [[Char]], tokens: [[u8]]) -> Bool {
   }
 }
 
+// The same for the readings that a new word is built on.
+spec fn Ignoring.starts(self, wordings: [[Char]], next: Next, tokens: [[u8]]) -> Bool {
+  opaque
+
+  any wording in wordings {
+    not @has_begun_word(wording) and @tokens_before(wording, next) == tokens
+  }
+}
+
 spec fn Ignoring.gives_any(self, wordings: [[Char]], unit: Unit, tokens: [[u8]]) -> Bool {
   @gives(wordings, unit, :empty, tokens)
     or @gives(wordings, unit, :touching, tokens)
@@ -91,6 +100,13 @@ spec fn without_last(tokens: [[u8]]) -> [[u8]] { tokens[..max(tokens.size - 1, 0
 
 spec fn ends_with_token(tokens: [[u8]], token: [u8]) -> Bool {
   tokens.size > 0 and tokens[tokens.size - 1] == token
+}
+
+proof fn letter_starts(ignoring: Ignoring, wordings: [[Char]], tokens: [[u8]]) {
+  claim ignoring.starts(wordings, :letter, tokens)
+    == (ignoring.gives(wordings, :character, :empty, tokens)
+      or (ends_with_token(tokens, " ".bytes)
+        and ignoring.gives(wordings, :character, :spaced, without_last(tokens))))
 }
 
 proof fn character_gives(ignoring: Ignoring, wordings: [[Char]], char: Char, tokens: [[u8]]) {
@@ -104,10 +120,9 @@ proof fn character_gives(ignoring: Ignoring, wordings: [[Char]], char: Char, tok
   claim ignoring.gives(longer, :character, :touching, tokens) == ignoring.continues(longer, tokens)
   claim ignoring.continues(longer, tokens)
     == (ends_with_token(tokens, "{ignoring.fold(char)}".bytes)
-      and (ignoring.gives(wordings, :character, :empty, before)
-        or ignoring.continues(wordings, before)
-        or (ends_with_token(before, " ".bytes)
-          and ignoring.gives(wordings, :character, :spaced, without_last(before)))))
+      and (ignoring.continues(wordings, before)
+        or ignoring.starts(wordings, next_of(char), before)))
+  claim every next: Next { not ignoring.starts(longer, next, tokens) }
 
   prove every wording in wordings { ignoring.adds_character(wording, char) } by {
     character_is_added(ignoring, wording, char)
@@ -131,6 +146,34 @@ proof fn punctuation_gives(ignoring: Ignoring, wordings: [[Char]], char: Char, t
   prove every wording in wordings { ignoring.adds_character(wording, char) } by {
     character_is_added(ignoring, wording, char)
   }
+}
+
+proof fn punctuation_starts(ignoring: Ignoring, wordings: [[Char]], char: Char, tokens: [[u8]]) {
+  spec longer = followed_by(wordings, [char])
+  spec is_last = ends_with_token(tokens, "{ignoring.fold(char)}".bytes)
+  spec is_plain = ignoring.starts(wordings, :letter, tokens)
+
+  require not char.is_space(), ignoring.trims(char)
+
+  claim ignoring.starts(longer, :digit, tokens) == match char {
+    '–' => is_last and ignoring.starts(wordings, :letter, without_last(tokens))
+    '.' => is_last and ignoring.starts(wordings, :point, without_last(tokens))
+    else => is_plain
+  }
+
+  claim ignoring.starts(longer, :point, tokens)
+    == if char == '–' { ignoring.starts(longer, :digit, tokens) } else { is_plain }
+
+  prove every wording in wordings { ignoring.adds_mark(wording, char) } by {
+    mark_is_added(ignoring, wording, char)
+  }
+}
+
+proof fn space_starts(ignoring: Ignoring, wordings: [[Char]], tokens: [[u8]]) {
+  spec longer = followed_by(wordings, [' '])
+
+  claim ignoring.starts(longer, :digit, tokens) == ignoring.starts(longer, :letter, tokens)
+  claim ignoring.starts(longer, :point, tokens) == ignoring.starts(longer, :letter, tokens)
 }
 
 proof fn space_gives(ignoring: Ignoring, wordings: [[Char]], unit: Unit, tokens: [[u8]]) {
@@ -189,6 +232,12 @@ proof fn word_gives(ignoring: Ignoring, wordings: [[Char]], word: [Char], tokens
   } by {
     word_is_one_token_or_none(ignoring, wording, word)
   }
+
+  prove ignoring.gives_any(wordings, :word, without_last(tokens))
+    == any wording in wordings { ignoring.tokens_left(wording, :word) == without_last(tokens) }
+  prove ignoring.gives(longer, :word, :touching, tokens) == any wording in wordings {
+    with_word(ignoring.tokens_left(wording, :word), token) == tokens
+  }
 }
 
 spec fn is_node(nodes: [Node], node: Size?) -> Bool {
@@ -204,12 +253,21 @@ spec fn Ends.are_in(self, nodes: [Node]) -> Bool {
     and is_node(nodes, @touching)
     and is_node(nodes, @spaced)
     and is_node(nodes, @continued)
+    and is_node(nodes, @before_digit)
+    and is_node(nodes, @before_point)
 }
 
 spec fn Ends.read(self, nodes: [Node], tokens: [Text]) -> Bool {
   node_reads(nodes, @empty, tokens)
     or node_reads(nodes, @touching, tokens)
     or node_reads(nodes, @spaced, tokens)
+}
+
+// What the node from `Builder.word_start` reads.
+spec fn Ends.read_at_start(self, nodes: [Node], marked: Size?, tokens: [Text]) -> Bool {
+  if marked is not none { return node_reads(nodes, marked, tokens) }
+  node_reads(nodes, @empty, tokens)
+    or (ends_with_token(tokens, " ") and node_reads(nodes, @spaced, tokens[..tokens.size - 1]))
 }
 
 // Each end reads just the tokens of the wordings that end in its way.
@@ -225,7 +283,34 @@ spec fn Ends.cover(
   @are_in(nodes)
     and (unit != :word
       or (@touching is not none) == wordings.any(wording => ends_in_letter(wording)))
-    and every tokens: List<Text> { @agree_on(nodes, wordings, unit, ignoring, tokens) }
+    and (every tokens: List<Text> { @agree_on(nodes, wordings, unit, ignoring, tokens) })
+    and (unit == :word
+      or every tokens: List<Text> { @agree_on_marks(nodes, wordings, ignoring, tokens) })
+}
+
+spec fn Ends.agree_on_marks(
+  self,
+  nodes: [Node],
+  wordings: [[Char]],
+  ignoring: Ignoring,
+  tokens: [Text],
+) -> Bool {
+  @read_at_start(nodes, @before_digit, tokens) == ignoring.starts(wordings, :digit, tokens)
+    and @read_at_start(nodes, @before_point, tokens) == ignoring.starts(wordings, :point, tokens)
+}
+
+proof fn plain_start_is_covered(ends: Ends, nodes: [Node], wordings: [[Char]], ignoring: Ignoring) {
+  require every tokens: List<Text> { ends.agree_on(nodes, wordings, :character, ignoring, tokens) }
+  claim every tokens: List<Text> {
+    ends.read_at_start(nodes, none, tokens) == ignoring.starts(wordings, :letter, tokens)
+  } by {
+    prove ends.agree_on(nodes, wordings, :character, ignoring, tokens)
+    if tokens.size > 0 {
+      prove ends.agree_on(nodes, wordings, :character, ignoring, tokens[..tokens.size - 1])
+    }
+
+    letter_starts(ignoring, wordings, tokens)
+  }
 }
 
 spec fn Ends.agree_on(
@@ -295,11 +380,30 @@ spec fn is_join(nodes: [Node], a: Size?, b: Size?, more: [Node], joined: Size?) 
     }
 }
 
+// The same for the nodes that have a number's marks.
+spec fn is_marked_join(
+  nodes: [Node],
+  a: Ends,
+  a_marked: Size?,
+  b: Ends,
+  b_marked: Size?,
+  more: [Node],
+  joined: Size?,
+) -> Bool {
+  if joined is none { return a_marked is none and b_marked is none }
+  is_node(more, joined) and every tokens: List<Text> {
+    node_reads(more, joined, tokens)
+      == (a.read_at_start(nodes, a_marked, tokens) or b.read_at_start(nodes, b_marked, tokens))
+  }
+}
+
 spec fn is_merge(nodes: [Node], a: Ends, b: Ends, more: [Node], merged: Ends) -> Bool {
   is_join(nodes, a.empty, b.empty, more, merged.empty)
     and is_join(nodes, a.touching, b.touching, more, merged.touching)
     and is_join(nodes, a.spaced, b.spaced, more, merged.spaced)
     and is_join(nodes, a.continued, b.continued, more, merged.continued)
+    and is_marked_join(nodes, a, a.before_digit, b, b.before_digit, more, merged.before_digit)
+    and is_marked_join(nodes, a, a.before_point, b, b.before_point, more, merged.before_point)
 }
 
 proof fn merge_covers(
@@ -326,7 +430,7 @@ proof fn space_is_covered(was: Builder, now: Builder, state: Expansion) {
   spec next = state.after_text([' '])
 
   require was.stands_for(state), now.follows(was), now.groups == was.groups
-  require now.ends.empty == was.ends.empty, now.ends.touching is none, now.ends.continued is none
+  require now.ends == Ends { empty: was.ends.empty, spaced: now.ends.spaced }
   require is_join(was.nodes, was.ends.touching, was.ends.spaced, now.nodes, now.ends.spaced)
 
   claim now.stands_for(next)
@@ -335,6 +439,15 @@ proof fn space_is_covered(was: Builder, now: Builder, state: Expansion) {
     now.ends.agree_on(now.nodes, next.wordings, state.unit, was.ignoring, tokens)
   } by {
     space_gives(was.ignoring, state.wordings, state.unit, tokens)
+  }
+
+  if state.unit == :character {
+    plain_start_is_covered(now.ends, now.nodes, next.wordings, was.ignoring)
+    prove every tokens: List<Text> {
+      now.ends.agree_on_marks(now.nodes, next.wordings, was.ignoring, tokens)
+    } by {
+      space_starts(was.ignoring, state.wordings, tokens)
+    }
   }
 }
 
@@ -379,16 +492,17 @@ proof fn word_is_covered(was: Builder, now: Builder, state: Expansion, word: Str
 spec fn Ends.are_touching(self, nodes: [Node]) -> Bool {
   @empty is none
     and @spaced is none
+    and @before_digit is none
+    and @before_point is none
     and @continued == @touching
     and @touching is some(at)
     and at < nodes.size
 }
 
-// What a character can follow: any reading, but with a space after those that end in whitespace.
-spec fn Ends.read_with_space(self, nodes: [Node], tokens: [Text]) -> Bool {
-  node_reads(nodes, @empty, tokens)
-    or node_reads(nodes, @continued, tokens)
-    or (ends_with_token(tokens, " ") and node_reads(nodes, @spaced, tokens[..tokens.size - 1]))
+// What a character that isn't punctuation can follow.
+spec fn Ends.read_before(self, nodes: [Node], char: Char, tokens: [Text]) -> Bool {
+  node_reads(nodes, @continued, tokens)
+    or @read_at_start(nodes, if char.is_digit() { @before_digit } else { none }, tokens)
 }
 
 proof fn character_is_covered(was: Builder, now: Builder, state: Expansion, char: Char) {
@@ -400,27 +514,36 @@ proof fn character_is_covered(was: Builder, now: Builder, state: Expansion, char
   require every tokens: List<Text> {
     node_reads(now.nodes, now.ends.touching, tokens)
       == (ends_with_token(tokens, "{was.ignoring.fold(char)}")
-        and was.ends.read_with_space(was.nodes, tokens[..tokens.size - 1]))
+        and was.ends.read_before(was.nodes, char, tokens[..tokens.size - 1]))
   }
 
   claim now.stands_for(next)
 
   groups_still_stand(was, now.nodes, state)
+  plain_start_is_covered(was.ends, was.nodes, state.wordings, was.ignoring)
   prove every tokens: List<Text> {
     now.ends.agree_on(now.nodes, next.wordings, :character, was.ignoring, tokens)
+      and now.ends.agree_on_marks(now.nodes, next.wordings, was.ignoring, tokens)
   } by {
     if tokens.size > 0 {
-      prove was.ends.agree_on(
-        was.nodes,
-        state.wordings,
-        :character,
-        was.ignoring,
-        tokens[..tokens.size - 1],
-      )
+      before = tokens[..tokens.size - 1]
+      prove was.ends.agree_on(was.nodes, state.wordings, :character, was.ignoring, before)
+      prove was.ends.agree_on_marks(was.nodes, state.wordings, was.ignoring, before)
     }
 
     character_gives(was.ignoring, state.wordings, char, tokens)
   }
+}
+
+// What a digit can follow at a word's start, if this punctuation is directly before it.
+spec fn Ends.read_with_mark(self, nodes: [Node], char: Char, token: [u8], tokens: [Text]) -> Bool {
+  if char is not '–' | '.' { return @read_at_start(nodes, none, tokens) }
+  ends_with_token(tokens, token)
+    and @read_at_start(
+      nodes,
+      if char == '.' { @before_point } else { none },
+      tokens[..tokens.size - 1],
+    )
 }
 
 proof fn punctuation_is_covered(was: Builder, now: Builder, state: Expansion, char: Char) {
@@ -428,8 +551,14 @@ proof fn punctuation_is_covered(was: Builder, now: Builder, state: Expansion, ch
 
   require was.stands_for(state), now.follows(was), now.groups == was.groups
   require state.unit == :character, not char.is_space(), was.ignoring.trims(char)
-  require now.ends == Ends { ..was.ends, continued: now.ends.continued },
-    is_node(now.nodes, now.ends.continued)
+  require now.ends.are_in(now.nodes), now.ends.empty == was.ends.empty
+  require now.ends.touching == was.ends.touching, now.ends.spaced == was.ends.spaced
+  require now.ends.before_point == if char == '–' { now.ends.before_digit } else { none }
+  require every tokens: List<Text> {
+    now.ends.read_at_start(now.nodes, now.ends.before_digit, tokens)
+      == was.ends.read_with_mark(was.nodes, char, "{was.ignoring.fold(char)}", tokens)
+  }
+
   require every tokens: List<Text> {
     node_reads(now.nodes, now.ends.continued, tokens)
       == (ends_with_token(tokens, "{was.ignoring.fold(char)}")
@@ -453,6 +582,24 @@ proof fn punctuation_is_covered(was: Builder, now: Builder, state: Expansion, ch
     }
 
     punctuation_gives(was.ignoring, state.wordings, char, tokens)
+  }
+
+  plain_start_is_covered(was.ends, was.nodes, state.wordings, was.ignoring)
+  prove every tokens: List<Text> {
+    now.ends.agree_on_marks(now.nodes, next.wordings, was.ignoring, tokens)
+  } by {
+    before = tokens[..max(tokens.size - 1, 0)]
+    prove was.ends.read_at_start(was.nodes, was.ends.before_point, before)
+      == was.ignoring.starts(state.wordings, :point, before)
+    prove was.ends.read_at_start(was.nodes, none, before)
+      == was.ignoring.starts(state.wordings, :letter, before)
+    prove now.ends.read_at_start(now.nodes, none, tokens)
+      == was.ignoring.starts(state.wordings, :letter, tokens)
+    punctuation_starts(was.ignoring, state.wordings, char, tokens)
+    prove now.ends.read_at_start(now.nodes, now.ends.before_digit, tokens)
+        == was.ignoring.starts(next.wordings, :digit, tokens) by {
+      cases char == '.'
+    }
   }
 }
 

@@ -13,6 +13,10 @@ spec fn Ignoring.trims_alike(self, word: [Char], core: [Char]) -> Bool {
   not has_no_space(word) or (has_no_space(core) and @trimmed(core) == @trimmed(word))
 }
 
+spec fn Ignoring.keeps_start(self, word: [Char]) -> Bool {
+  word.size == 0 or not @trims(word[0]) or starts_with_marked_number(word)
+}
+
 spec fn codes_of(chars: [Char]) -> [Int] { chars.map(char => Int(u32(char))) }
 
 // std's lemmas about UTF-8 speak of code points, and not of Chars.
@@ -51,7 +55,7 @@ proof fn spelling_decodes(chars: [Char]) {
 }
 
 proof fn leading_punctuation_goes(ignoring: Ignoring, char: Char, rest: [Char]) {
-  claim if ignoring.trims(char) and not char.is_space() {
+  claim if not ignoring.keeps_start([char] + rest) and not char.is_space() {
     ignoring.trimmed([char] + rest) == ignoring.trimmed(rest)
       and ignoring.held_back([char] + rest) == ignoring.held_back(rest)
   }
@@ -62,7 +66,7 @@ proof fn leading_punctuation_goes(ignoring: Ignoring, char: Char, rest: [Char]) 
 }
 
 proof fn inner_punctuation_stays(ignoring: Ignoring, word: [Char]) {
-  claim if is_word(word) and not ignoring.trims(word[0]) {
+  claim if is_word(word) and ignoring.keeps_start(word) {
     ignoring.trimmed(word) + ignoring.held_back(word) == word
       and ends_in_letter(ignoring.trimmed(word))
   }
@@ -97,6 +101,46 @@ spec fn Ignoring.tokens_if_continued(self, wording: [Char]) -> [[u8]] {
   tokens_of(@trimmed(wording) + @held_back(wording), :character, self)
 }
 
+// What a word starts with: a digit, a number's point, or anything else.
+spec type Next = digit | point | letter
+
+spec fn next_of(char: Char) -> Next {
+  if char.is_digit() { :digit } else { :letter }
+}
+
+// By characters, the tokens so far of a wording whose last word is yet to start.
+spec fn Ignoring.tokens_before(self, wording: [Char], next: Next) -> [[u8]] {
+  left = @tokens_left(wording, :character)
+  start = if left.size == 0 { left } else { left + [" ".bytes] }
+  (dash, point) = ("{@fold('–')}".bytes, "{@fold('.')}".bytes)
+  match (next, last_two_of(wording)) {
+    (:digit, ('–', '.')) => start + [dash] + [point]
+    (:digit, (_, '.')) => start + [point]
+    (:digit | :point, (_, '–')) => start + [dash]
+    else => start
+  }
+}
+
+// What one more punctuation mark does to those.
+spec fn Ignoring.adds_mark(self, wording: [Char], char: Char) -> Bool {
+  longer = wording + [char]
+  plain = @tokens_before(wording, :letter)
+  token = "{@fold(char)}".bytes
+
+  @has_begun_word(longer) == @has_begun_word(wording)
+    and @tokens_before(longer, :point) == (if char == '–' { plain + [token] } else { plain })
+    and @tokens_before(longer, :digit) == match char {
+      '–' => plain + [token]
+      '.' => @tokens_before(wording, :point) + [token]
+      else => plain
+    }
+}
+
+proof fn mark_is_added(ignoring: Ignoring, wording: [Char], char: Char) {
+  require ignoring.trims(char), not char.is_space()
+  claim ignoring.adds_mark(wording, char)
+}
+
 // What one more character does to a wording's tokens, by characters.
 spec fn Ignoring.adds_character(self, wording: [Char], char: Char) -> Bool {
   left = @tokens_left(wording, :character)
@@ -112,7 +156,7 @@ spec fn Ignoring.adds_character(self, wording: [Char], char: Char) -> Bool {
     return new_left == left and new_continued == if has_begun { continued + [letter] } else { left }
   }
 
-  before = if has_begun or left.size == 0 { continued } else { left + [" ".bytes] }
+  before = if has_begun { continued } else { @tokens_before(wording, next_of(char)) }
   new_left == before + [letter] and new_continued == new_left
 }
 
@@ -129,7 +173,15 @@ proof fn recased_trims_alike(first: [Char], second: [Char], ignoring: Ignoring) 
 
   if first.size > 0 {
     recased_trims_alike(first[..first.size - 1], second[..second.size - 1], ignoring)
+    recased_has_same_marks(first[..first.size - 1], second[..second.size - 1])
   }
+}
+
+proof fn recased_has_same_marks(first: [Char], second: [Char]) {
+  require differ_only_in_case(first, second)
+  claim number_marks(first) == number_marks(second)
+
+  prove is_punctuation('.') and is_punctuation('–')
 }
 
 proof fn recased_splits_alike(first: [Char], second: [Char], ignoring: Ignoring) {
@@ -146,6 +198,7 @@ proof fn recased_splits_alike(first: [Char], second: [Char], ignoring: Ignoring)
 proof fn edge_punctuation_goes(ignoring: Ignoring, before: [Char], char: Char, after: [Char]) {
   require ignoring.trims(char), not char.is_space()
   require not (ends_in_letter(before) and starts_with_letter(after))
+  require not starts_with_marked_number([char] + after)
 
   claim ignoring.trimmed(before + [char] + after) == ignoring.trimmed(before + after)
 
