@@ -1,3 +1,4 @@
+import ./tests/helpers { graded }
 import ./tests/model { Phrase, Tally, Word, best_tally, expand, spell, write }
 import ./tests/notation_model { Draft, split_characters, write_draft }
 
@@ -143,4 +144,34 @@ test "where no alternative is matched, the first is the one that was missed" (
   for at, step in steps {
     if step is not :matched(_) { expect step.expected() == places[at].0.first_word() }
   }
+}
+
+fn mistakes_of(reference: Str, output: Str) -> List<Step> {
+  Reference.words(reference).align(words(output)).steps.filter(step => step is not :matched(_))
+}
+
+test "a confusion names the word that's most like the output's" {
+  expect mistakes_of("the colour red", "the color")
+    == [:substituted("colour", "color"), :omitted("red")]
+  expect mistakes_of("the color", "the colour red")
+    == [:substituted("color", "colour"), :extra("red")]
+  expect mistakes_of("a table now please", "a cable please")
+    == [:substituted("table", "cable"), :omitted("now")]
+}
+
+test "of equally good pairings, the one with the latest tokens is taken" {
+  expect mistakes_of("the cat cap", "the car") == [:omitted("cat"), :substituted("cap", "car")]
+  expect mistakes_of("the big dog", "the x") == [:omitted("big"), :substituted("dog", "x")]
+}
+
+test "lists of mistakes and reports follow the pairing" {
+  result = graded(List.filled(10, ("the colour red", "the color")))
+  expect result.confusions() == [Confusion { expected: "colour", produced: "color", count: 10 }]
+  expect result.report().ends_with("""
+    Commonest confusions
+      10  "colour" -> "color"
+
+    Commonest omissions
+      10  "red"
+    """)
 }
