@@ -1,5 +1,5 @@
 import ./tests/helpers { graded }
-import ./tests/model { Phrase, Tally, Word, best_tally, expand, spell, write }
+import ./tests/model { Phrase, Spelling, Tally, Word, best_tally, expand, spell, write }
 import ./tests/notation_model { Draft, split_characters, write_draft }
 
 fn aligned(reference: Str, output: Str) -> Alignment {
@@ -174,4 +174,42 @@ test "lists of mistakes and reports follow the pairing" {
     Commonest omissions
       10  "red"
     """)
+}
+
+type Spellings = List<Spelling> where it.size <= 8
+
+fn tokens_for(spellings: Spellings) -> List<Text> { spellings.map(each => Text(each.written)) }
+
+fn error_runs(steps: [Step]) -> List<Alignment> {
+  steps.split_where(step => step is :matched(_)).map(run => Alignment { steps: copy run })
+}
+
+test "each run of errors is paired as the model pairs it, and nothing else changes" (
+  meant: Spellings,
+  said: Spellings,
+) {
+  // With each a doubled, few words match, and so the runs are long.
+  letter = each("a", "aa")
+  output = tokens_for(said).map(token => token.replace("a", letter))
+  reference = Reference.words(tokens_for(meant).join(" ").replace(" ab ", " (ab) "))
+  (searched, alignment) =
+    (Alignment { steps: best_steps(reference, output) }, reference.align(output))
+  expect alignment.reading() == searched.reading() and alignment.output() == output
+  expect alignment.counts() == searched.counts()
+
+  runs = error_runs(alignment.steps)
+  expect runs.map(run => (run.reading(), run.output()))
+    == error_runs(searched.steps).map(run => (run.reading(), run.output()))
+
+  for run in runs {
+    (reading, produced) = (run.reading(), run.output())
+    places = List
+      .filled_by(run.steps.size, at => Int(at))
+      .filter(at => run.steps[at] is :substituted(_, _))
+    if reading.size < produced.size {
+      expect places == model.likest_places(reading, produced)
+    } else {
+      expect places == model.likest_places(produced, reading)
+    }
+  }
 }

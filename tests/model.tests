@@ -100,6 +100,43 @@ fn edit_tally(reading: [Text], output: [Text]) -> Tally {
   row[output.size]
 }
 
+// Words that are alike in many ways. The last five share bytes of characters that differ.
+pub table Spelling | written: Str {
+  a                | "a"
+  aa               | "aa"
+  aaa              | "aaa"
+  ab               | "ab"
+  aab              | "aab"
+  ba               | "ba"
+  aba              | "aba"
+  acute            | "é"
+  acute_a          | "éa"
+  grave_a          | "èa"
+  a_acute          | "aé"
+  a_copyright      | "a©"
+}
+
+pub fn likeness(a: Str, b: Str) -> Int {
+  (left, right) = (a.char_list(), b.char_list())
+  sizes = List.filled_by(min(left.size, right.size), at => at + 1)
+  sizes.count(size => left.first_items(size) == right.first_items(size))
+    + sizes.count(size => left.last_items(size) == right.last_items(size))
+}
+
+// Tries every way to pair all of `few`, in order, with some of `many`, and returns the places of
+// those in the best way. Ties go to the latest places.
+pub fn likest_places(few: [Text], many: [Text]) -> List<Int> {
+  var ways = List.filled(1, List<Int>())
+  for at in 0..many.size { ways = ways + ways.map(places => places + [Int(at)]) }
+
+  best = ways.filter(places => places.size == few.size).max_by(places => {
+    total = List.filled_by(few.size, at => likeness(few[at], many[places[at]])).sum()
+    (total, places.reversed())
+  })
+
+  best else panic("`many` has too few tokens")
+}
+
 // Each fragment is shared as many times as it occurs on the side that has fewer.
 pub fn shared_fragments(reading: [Text], output: [Text], size: Int) -> Int {
   expected = runs(reading, size)
