@@ -20,6 +20,7 @@ None.
 14. Nothing is ignored unless the caller asks. Programs written before they could ask still build, and run as fast.
 15. Ignoring punctuation never drops a percent, per mille or per ten thousand sign that README.md lists, nor the `–.`, `–` or `.` that a number starts with.
 16. A program that adds the package can be proved and released with claims of its own, and can rest them on the package's.
+17. Pairing tokens by likeness changes no chosen reading, match, count, rate, overlap or verdict.
 
 ## Other rules
 - `[noise]` is refused, since with no bar it could mean a required word, an optional one or a label. So is a bar that isn't directly inside square brackets, and a backslash before anything but a mark.
@@ -34,6 +35,7 @@ None.
 - Saying optional words lengthens the reading, and so lowers the rate.
 - A summed length of 0 divides as 1, in a collection or in one resample of it. So against silence, a silent output scores 0 and three extras score 300%.
 - Where alignments tie on errors, length and matches, the counts are the same. Which one is shown is fixed for given inputs, and can affect the confusions and the overlap. If none of a choice's single words is matched, as in `[grey | gray]`, the first is the one that was missed, whatever the nesting and spacing.
+- Likeness counts the code points of the tokens that are left after ignoring. The two ends are counted separately, so `aa` and `aaa` have a likeness of 4. It never chooses among readings, so `gray!` against `[red | gray]` is still blamed on `red`.
 - Overlap breaks no tie between readings, so the order of alternatives can change it. `a b c d e` shares two pairs with `[a b c x y | a x c y e]`, and none if those are swapped.
 - Fragments are compared with the chosen reading, and never cross from one item to the next.
 - Precision or recall with no fragments to divide by is none, and `n/a` in a report.

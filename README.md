@@ -82,13 +82,14 @@ All results come from the tokens that are left, and alignments and reports show 
 | `scoring.compare(references, first, second)` | A `Comparison`, with the grades `first` and `second`, `difference()`, `interval`, `luck`, `verdict()` and `report()` |
 
 - **The most favorable reading** gives the fewest errors. Ties go to the longest reading, and then to the most matches.
+- **Which tokens were confused** is a guess from spelling. In each run of errors with no match inside it, every token of the shorter side is paired with one of the longer, in order, so that the pairs' likenesses add up to the most. Two tokens' likeness is the number of characters that they share at their starts, plus the number that they share at their ends. Ties go to the latest tokens. So against `the colour red`, `the color` has `"colour" -> "color"` and omits `red`.
 - **The error rate** is substitutions, omissions and extras, over the length of the chosen readings. If that length is 0, it's taken as 1.
 - **A fragment** is a run of `size` tokens (an n-gram). An `Overlap` has the counts, `precision()`, `recall()` and `f_score()`.
 - **The interval** is a paired percentile bootstrap, over whole items, of the first rate minus the second. It takes the items to be independent, so if they aren't, [name their groups](#groups). `compare` has a fourth argument, whose default is `scoring.Resampling { confidence: 95, draws: 10_000, seed: 0 }`.
 - **A winner** has the lower rate and an interval that excludes 0. It also has to make fewer errors than the other on enough items, which is six at 95%. `first_ahead` and `second_ahead` count those items. And it has to make fewer errors in all, by a gap that's unlikely to be luck.
 - **Luck** is judged by a paired permutation test. Suppose that on each item a fair coin decided whether to swap the two systems' error counts. The chance that their totals would be at least as far apart, in either direction, is `luck.as_far` out of `luck.outcomes`. For a win, it can be no more than the risk that your confidence allows, which is 5% at 95. Where 16 or fewer items differ in errors, that chance is exact. With more it's estimated from your seed and number of draws, with the real totals counted as one more draw, so a close verdict can change with the seed.
 
-Aligning an item takes time, and a byte of memory, for each pair of a reference token and an output token. One item of 10,000 words takes about a second and 150 MB, so split a book into pages. Brackets that are nested thousands deep take several times that memory. Comparing two systems on 20,000 sentences takes about five seconds.
+Aligning an item takes time, and a byte of memory, for each pair of a reference token and an output token. One item of 10,000 words takes about a second and 150 MB, so split a book into pages. Brackets that are nested thousands deep take several times that memory. An output that's stuck in a loop for 400,000 words takes about two seconds against 500. Comparing two systems on 20,000 sentences takes about five seconds.
 
 ## Groups
 
@@ -135,7 +136,7 @@ For every call that returns:
   - If case is ignored, replacing a character with one that has the same simple case folding doesn't change an output's tokens. That doesn't cover every change of case: `Straße` still differs from `STRASSE`, and the Turkish `ışık` from `IŞIK`.
   - If punctuation is ignored, adding it at a word's start or end, or as a word of its own, doesn't change an output's tokens, unless it's a mark that a number keeps.
   - Nothing else is ignored. A word loses nothing from inside it, a number keeps the `–.`, `–` or `.` that it starts with, and case is kept unless you ask.
-- **Alignment.** It covers the whole output and a permitted reading, and no other alignment with any permitted reading is more favorable.
+- **Alignment.** It covers the whole output and a permitted reading, and no other alignment with any permitted reading is more favorable. Pairing by likeness keeps the chosen reading, so it changes no count.
 - **Counts.** Matches, substitutions and omissions add up to the chosen reading's length, and matches, substitutions and extras to the output's.
 - **Grades.** A grade aligns each output with its own reference, and fails only if their numbers differ. Its counts are the sums of the items' counts, and its rate is worked out from those sums.
 - **Fragments.** In one item, a fragment is shared as often as it occurs on the side that has fewer. A collection's three fragment counts are exactly the sums of its items'.
@@ -160,6 +161,7 @@ For every call that returns:
 - Which characters are punctuation, and that no whitespace, punctuation or digit has another case, which the proof about case relies on. Both are tried on every character.
 - The estimate of luck, against a model that works out the true chance, on 17 to 130 items.
 - The lists of mistakes and their order, against a plain count.
+- That the pairing is the one with the most likeness, and that it moves no match, against a model that tries every pairing.
 - Which of two equally good alignments is shown, and that a missed choice of words is blamed on the first.
 - That long fragments take no more memory than short ones.
 - The order in which groups are listed, and the numbers and text of a `GroupMismatch`.

@@ -27,7 +27,8 @@ pub fn Step.produced(self) -> Text? {
 pub type Alignment { pub readonly steps: List<Step> }
 
 // Aligns an output with the most favorable reading: the one that gives it the fewest errors. Of
-// several such, it takes the longest, which has the lowest rate, and then the most matches.
+// several such, it takes the longest, which has the lowest rate, and then the most matches. Among
+// errors in a row, it pairs the tokens that are spelled most alike.
 //
 // It takes time, and a byte of memory, for each pair of an output token and a reference token.
 pub fn Reference.align(self, output: [Text]) -> Alignment {
@@ -37,7 +38,7 @@ pub fn Reference.align(self, output: [Text]) -> Alignment {
   // The output has no errors exactly when it's a permitted reading.
   claim (errors_in(result.steps) == 0) == @permits(output)
 
-  steps = best_steps(self, output)
+  steps = paired_by_likeness(best_steps(self, output))
   proof no_errors_means_equal(steps)
   Alignment { steps }
 }

@@ -10,10 +10,10 @@
 
 pub module
 
-part reference, notation, ignoring, counts, alignment, search, grade, overlap, resampling, luck
-part comparison, groups, grouped_comparison, report, wording
+part reference, notation, ignoring, counts, alignment, search, pairing, grade, overlap, resampling
+part luck, comparison, groups, grouped_comparison, report, wording
 part proofs/reference, proofs/builder, proofs/scan, proofs/layout, proofs/grammar, proofs/search
-part proofs/resampling, proofs/groups, proofs/ignoring
+part proofs/pairing, proofs/resampling, proofs/groups, proofs/ignoring
 
 import random
 import unicode

@@ -95,10 +95,24 @@ fn check_large_ignoring() {
   }
 }
 
+// The output is stuck in a loop for 400,000 words. It has none of the reference's 500, and just its
+// first 500 are like them, so the whole of it is one run of errors with a choice to make.
+fn check_stuck_output() {
+  reference = Reference.words("the colour ".repeat(250))
+  output = scoring.words("thee color ".repeat(250) + "okay thank you bye ".repeat(99_875))
+  grade = scoring.grade([reference], [output])
+  is_right = grade.counts == Counts { substitutions: 500, extras: 399_500 }
+    and grade.confusions().map(each => each.produced) == ["color", "thee"]
+  if not is_right {
+    panic("the stuck output has the wrong report:\n{grade.report()}")
+  }
+}
+
 fn main() {
   check_long_item()
   check_large_collection()
   check_large_groups(20)
   check_large_groups(20_000)
   check_large_ignoring()
+  check_stuck_output()
 }
