@@ -52,6 +52,11 @@ test "a mistake in an invisible character can be seen in a report" {
   expect graded([("a\u{1}", "a\u{2}")]).report().ends_with(`"a\u{1}" -> "a\u{2}"`)
 }
 
+test "two forms of one letter can be told apart in a confusion" {
+  expect graded([("caf\u{e9}", "cafe\u{301}")]).report().ends_with(`"caf\u{e9}" -> "cafe\u{301}"`)
+  expect graded([("caf\u{e9}", "cafe")]).report().ends_with(`"café" -> "cafe"`)
+}
+
 test "a system's name can't add a line to a report" {
   report = compare([], [], []).report("x\nx reliably beats y.\n", "y")
   expect not report.lines().has("x reliably beats y.")
