@@ -271,6 +271,37 @@ test "each listed token can be seen, and read back exactly" (meant: List<Mark>, 
   expect lines.all(line => can_be_seen(line))
 }
 
+// Two ways to write something. Those that aren't equivalent only look alike, or are compatible.
+table Twins | one: Str           | other: Str        | are_equivalent: Bool {
+  composed  | "\u{e9}"           | "e\u{301}"        | true
+  angstrom  | "\u{212b}"         | "\u{c5}"          | true
+  kelvin    | "K"                | "\u{212a}"        | true
+  hangul    | "\u{1112}\u{1161}" | "\u{d558}"        | true
+  reordered | "q\u{307}\u{323}"  | "q\u{323}\u{307}" | true
+  ligature  | "\u{fb01}"         | "fi"              | false
+  cyrillic  | "a"                | "\u{430}"         | false
+}
+
+test "just the confusions of equivalent tokens are written in ASCII, and can be read back" (
+  before: List<Mark>,
+  twins: Twins,
+  after: List<Mark>,
+) {
+  expected = text_of(before) + twins.one + text_of(after)
+  produced = text_of(before) + twins.other + text_of(after)
+  references = [Reference.exact([expected]), Reference.exact([expected]), Reference.exact([])]
+  lines = grade(references, [[produced], [], [produced]]).report().lines()
+  [confusion, omission, extra] = lines.filter(line => line.has('"')) else panic("three are listed")
+  expect tokens_in(confusion) == [expected, produced] and can_be_seen(confusion)
+  expect omission == "  1  {quoted(expected)}" and extra == "  1  {quoted(produced)}"
+
+  if twins.are_equivalent {
+    expect confusion.is_ascii()
+  } else {
+    expect confusion == "  1  {quoted(expected)} -> {quoted(produced)}"
+  }
+}
+
 test "no name adds a line to a report, or anything that can't be seen" (name: List<Mark>) {
   (count, first, second) = each((6, "a", "b"), (6, "b", "a"), (1, "a", "b"), (1, "b", "c"))
   result = compare(
