@@ -50,4 +50,5 @@ None.
 - With groups, a comparison's report says `made fewer errors on 5 groups`, `which over 8 groups doesn't confirm` and `Resampled 10000 times over 8 groups`. The last two count every group, whether or not its errors differ. The numbers have no commas, and one is "1 group".
 - The table of groups stands between the figures and the mistakes, and has every group, however few mistakes are listed. An empty collection has no table, and is resampled `over 0 groups`.
 - Reports show fragments of 1 to 4 tokens, and by default ten mistakes of each kind. Percentages have two places, or more if they would otherwise look like 0.
+- Only a confusion's own row writes equivalent tokens in codes. The same token as an omission or an extra, and look-alikes that aren't canonically equivalent, such as a Latin and a Cyrillic `a`, are written as they are.
 - In a report, a character that can't be seen is written as its code, such as `\u{200f}`, in tokens and in the names of systems and groups. A token or a group's name is quoted, and a quote or a backslash in it gets a backslash before it.

@@ -46,7 +46,7 @@ Where a bar between alternatives has whitespace directly on both sides, all of t
 
 By characters, a bracket may split a word, as in `gr[e | a]y`. By words, nothing may touch a bracket's words from outside, so write `[grey. | gray.]`.
 
-Tokens are compared exactly, unless you [ignore case or punctuation](#ignoring-case-and-punctuation). If Unicode forms shouldn't count, normalize both sides first. Text that isn't valid notation fails with a `NotationError`, which says where and why.
+Tokens are compared exactly, unless you [ignore case or punctuation](#ignoring-case-and-punctuation). If Unicode forms shouldn't count, normalize both sides first. Otherwise a composed `é` against a decomposed one is an error. Where a confusion's two tokens are canonically equivalent like that, a report writes their characters outside ASCII as codes, as in `"caf\u{e9}" -> "cafe\u{301}"`. Text that isn't valid notation fails with a `NotationError`, which says where and why.
 
 ## Ignoring case and punctuation
 

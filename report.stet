@@ -196,23 +196,27 @@ fn Grade.mistakes(self, listed: Size, by_whom: Str) -> List<Text> {
 
 // The empty cell indents the row.
 fn confusion_row(entry: Confusion) -> List<Text> {
-  ["", "{entry.count}", "{quoted(entry.expected)} -> {quoted(entry.produced)}"]
+  // Canonically equivalent tokens look the same, so only their codes show what went wrong.
+  in_ascii = unicode.nfd(entry.expected) == unicode.nfd(entry.produced)
+  ["", "{entry.count}", "{quoted(entry.expected, in_ascii)} -> {quoted(entry.produced, in_ascii)}"]
 }
 
 fn token_count_row(entry: TokenCount) -> List<Text> { ["", "{entry.count}", quoted(entry.token)] }
 
 // Tokens and groups' names are quoted, since one may be a space. No two are written in the same
 // way.
-fn quoted(token: Str) -> Text {
+fn quoted(token: Str, in_ascii: Bool = false) -> Text {
   escaped_token = token.replace(`\`, `\\`).replace(`"`, `\"`)
-  "\"{visible(escaped_token)}\""
+  "\"{visible(escaped_token, in_ascii)}\""
 }
 
-// Writes each character that can't be seen, or that could disturb a terminal, as its code.
-fn visible(text: Str) -> Text {
+// Writes each character that can't be seen, or that could disturb a terminal, as its code. With
+// `in_ascii`, that goes for every character outside ASCII too.
+fn visible(text: Str, in_ascii: Bool = false) -> Text {
   var shown = ""
   for char in text.chars {
-    if unicode.is_printable(char) and not unicode.is_default_ignorable(char) {
+    is_seen = unicode.is_printable(char) and not unicode.is_default_ignorable(char)
+    if is_seen and (char.utf8_size() == 1 or not in_ascii) {
       shown.push_char(char)
     } else {
       shown.add("\\u\{{Int(char).hex(1)}}")
