@@ -68,6 +68,39 @@ test "a large group weighs more, and is listed by its difference" {
   expect unsure.verdict() == :too_few_items
 }
 
+// A group of one item. For each system, it gives the errors and the length of the chosen reading.
+data Tallied { name: Text, first: (Int, Int), second: (Int, Int) }
+
+// Each system's output is nearest to its own alternative, and starts with its errors.
+fn compared_tallies(items: [Tallied]) -> GroupedComparison {
+  compare_by_group(
+    items.map(
+      item => Reference.words("[{"a ".repeat(item.first.1)}|{"b ".repeat(item.second.1)}]")
+    ),
+    items.map(item => words("x ".repeat(item.first.0) + "a ".repeat(item.first.1 - item.first.0))),
+    items.map(
+      item => words("x ".repeat(item.second.0) + "b ".repeat(item.second.1 - item.second.0))
+    ),
+    items.map(item => item.name),
+    Resampling { draws: 200 },
+  )
+}
+
+test "groups with the same difference are listed by name, though their floats differ" {
+  result = compared_tallies([
+    Tallied { name: "bo", first: (3, 10), second: (2, 10) },
+    Tallied { name: "ann", first: (1, 10), second: (0, 10) },
+  ])
+
+  expect result.groups.map(group => group.name) == ["ann", "bo"]
+  expect result.report(listed: 0).ends_with("""
+    Groups
+      Name   Items  A errors  A rate  B errors  B rate  Difference (points)
+      "ann"      1         1  10.00%         0   0.00%                10.00
+      "bo"       1         3  30.00%         2  20.00%                10.00
+    """)
+}
+
 test "a group for each item is exactly like no groups" (seed: Int, more_draws: u8) {
   items = renamed(mostly_tied(), at => "{46 - at}")
   resampling = Resampling { draws: 200 + Int(more_draws), seed }
