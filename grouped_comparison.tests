@@ -68,10 +68,10 @@ test "a large group weighs more, and is listed by its difference" {
   expect unsure.verdict() == :too_few_items
 }
 
-// A group of one item. For each system, it gives the errors and the length of the chosen reading.
+// A group of one item. For each system, it gives a number of wrong words, and of words in all.
 data Tallied { name: Text, first: (Int, Int), second: (Int, Int) }
 
-// Each system's output is nearest to its own alternative, and starts with its errors.
+// Each system has an alternative of its own, so that their readings can differ in length.
 fn compared_tallies(items: [Tallied]) -> GroupedComparison {
   compare_by_group(
     items.map(
@@ -187,11 +187,39 @@ test "a comparison by group is the model's, at any settings" (
     expect group.difference() == group.first.error_rate() - group.second.error_rate()
   }
 
-  for at in 1..result.groups.size {
-    (above, below) = (result.groups[at - 1], result.groups[at])
-    expect above.difference() <= below.difference()
-    if above.difference() == below.difference() { expect above.name.bytes < below.name.bytes }
+  expect is_in_order(result.groups)
+}
+
+// Over a denominator that all four lengths divide, two groups' differences are whole numbers.
+fn is_in_order(groups: [ComparedGroup]) -> Bool {
+  for at in 1..groups.size {
+    (above, below) = (groups[at - 1], groups[at])
+    all = [above.first.counts, above.second.counts, below.first.counts, below.second.counts]
+    var whole = 1
+    for counts in all { whole *= max(counts.length(), 1) }
+
+    rates = all.map(counts => counts.errors() * whole / max(counts.length(), 1))
+    if (rates[0] - rates[1], above.name[..]) >= (rates[2] - rates[3], below.name[..]) {
+      return false
+    }
   }
+
+  true
+}
+
+test "groups of all small rates are listed by exact difference, and then by name" (seed: Int) {
+  var rates: List<(Int, Int)> = [(0, 0)]
+  for length in [1, 2, 3, 5, 6, 10] {
+    for errors in 0..length { rates.push((errors, length)) }
+  }
+
+  var rng = random.new(seed), items = List<Tallied>()
+  for at in 0..50 {
+    (first, second) = (rates[rng.below(rates.size)], rates[rng.below(rates.size)])
+    items.push(Tallied { name: "{rng.below(100)} {at}", first, second })
+  }
+
+  expect is_in_order(compared_tallies(items).groups)
 }
 
 test "a lower rate doesn't win with more errors, even on enough groups" {
