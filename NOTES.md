@@ -45,7 +45,7 @@ None.
 - A winner has to be ahead on enough items, by making fewer errors on each. That's 2 at a confidence of 50% or less, 6 at 95% and 8 at 99%.
 - A lead on too few items is `too_few_items`, whatever the totals of errors. If only the totals or their chance stop a win, it's `too_close`, and the report begins as in `No winner: A made 108 errors and B made 100, which doesn't confirm A's lower rate.` The system with the lower rate comes first. The totals have no commas, and one is "1 error".
 - Any text is a group's name, even an empty one, and names are compared exactly. The wrong number of names fails as in `got 4 group names for 5 references`, but a wrong number of outputs, from either system, is reported first.
-- Groups whose computed rates or differences are equal are listed in the order of their names' bytes.
+- `difference()` is a float, so two groups that tie as exact fractions, and are listed by name, can differ in its last digits.
 - Groups are drawn and swapped in the order of their first items. So renaming them changes no interval, chance or verdict, and with a group for each item those are exactly as without groups.
 - With groups, a comparison's report says `made fewer errors on 5 groups`, `which over 8 groups doesn't confirm` and `Resampled 10000 times over 8 groups`. The last two count every group, whether or not its errors differ. The numbers have no commas, and one is "1 group".
 - The table of groups stands between the figures and the mistakes, and has every group, however few mistakes are listed. An empty collection has no table, and is resampled `over 0 groups`.

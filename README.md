@@ -121,7 +121,7 @@ fn main() {
 | `scoring.compare_by_group(references, first, second, names)` | A `GroupedComparison`, with all that a `Comparison` has, `groups`, `first_groups_ahead` and `second_groups_ahead`. Each group has `name`, `positions`, the grades `first` and `second`, and `difference()`. A fifth argument is the `Resampling` |
 
 - **A group** is the items that have exactly the same name, wherever they stand, and it's graded as if they were alone. There has to be a name for each reference, or the call fails with a `GroupMismatch`.
-- **The order** of a grade's groups is by error rate, highest first, and of a comparison's by difference, lowest first. Ties go by the names' bytes. Reports have a row for every group.
+- **The order** of a grade's groups is by error rate, highest first, and of a comparison's by difference, lowest first, as an exact fraction. Ties go by the names' bytes. Reports have a row for every group.
 - **The verdict** has whole groups in place of items. A draw picks groups and sums their counts, so a large group weighs more. The coin swaps a whole group's errors, and the chance is exact where 16 or fewer groups differ. A winner has to make fewer errors on enough groups, which is six at 95%, however many items they hold, or it's `too_few_items`. `first_ahead`, `second_ahead` and `differing_items` still count items. No winner is named within a group.
 
 Groups add little time, whether there are 20 or 20,000. Each keeps its own copy of its items' alignments.
@@ -151,7 +151,7 @@ For every call that returns:
 - They don't say that a call returns. Indexes, overflow and the links in a reference's graph are checked at run time wherever they aren't proved.
 - The rules on right text having no errors assume that you make a reference and split its output in the same way: both by words or both by characters, with the same `Ignoring`. Nothing checks that, and a mismatch gives wrong counts with no warning.
 - They take Stet's word for what whitespace is, for Unicode's categories and case folding, and for its generator's picks being fair. They show that the interval is the bootstrap's, and not that it holds the true difference 95% of the time. Tests count the false winners between equally good systems, on 10 to 50 items, with and without optional words, and on 20 speakers whose rates vary.
-- Rates are compared as floats, after rounding.
+- A verdict compares rates as floats, after rounding.
 
 ### What's only tested
 

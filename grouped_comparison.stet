@@ -16,6 +16,20 @@ pub fn ComparedGroup.difference(self) -> F64 { @pair().difference() }
 
 fn ComparedGroup.pair(self) -> Pair { Pair { first: @first.counts, second: @second.counts } }
 
+// Differences are compared as fractions, since as floats 0.3 - 0.2 is less than 0.1 - 0.
+fn ComparedGroup.is_listed_before(self, other: ComparedGroup) -> Bool {
+  (gap, whole) = @exact_difference()
+  (other_gap, other_whole) = other.exact_difference()
+  (gap * other_whole, @name[..]) < (other_gap * whole, other.name[..])
+}
+
+// The difference's numerator, and its denominator, which is positive.
+fn ComparedGroup.exact_difference(self) -> (i128, i128) {
+  (first, second) = (@first.counts, @second.counts)
+  (first_length, second_length) = (i128(divisor(first.length())), i128(divisor(second.length())))
+  (first.errors() * second_length - second.errors() * first_length, first_length * second_length)
+}
+
 pub type GroupedComparison {
   // The collection's grades, just as without groups.
   pub readonly first: Grade,
@@ -130,7 +144,8 @@ pub fn compare_by_group(
   pairs = groups.map(group => group.pair())
   (interval, luck) = (resampled_interval(pairs, resampling), luck_of(pairs, resampling))
   spec unsorted = groups
-  listed = groups.sorted_by(group => (group.difference(), group.name[..]))
+  var listed = groups
+  listed.sort_with((a, b) => a.is_listed_before(b))
   proof order_changes_no_total(listed, unsorted, first, second)
   prove every at in 0..names.size { listed.count(group => group.positions.has(at)) == 1 }
   prove are_drawn(pairs, listed, resampling, interval, luck)
