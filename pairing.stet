@@ -40,7 +40,6 @@ fn pair_last_run(edit steps: List<Step>, start: Size) {
   proof steps_add_up(run.steps)
   proof sides_are_joined(steps, run.steps)
   proof sides_are_joined(steps, likest)
-  prove old steps == steps + run.steps
   steps.append(likest)
 }
 
@@ -56,7 +55,6 @@ fn likest_steps(reading: [Text], output: [Text]) -> List<Step> {
   var steps = List<Step>(), done: Size = 0
   for at, token in many {
     invariant steps.size == at and done <= few.size and 0 <= at - done <= many.size - few.size
-    invariant every step in steps { is_labeled_right(step) }
     invariant reading_of(steps) == reading[..if has_extras { done } else { at }]
     invariant output_of(steps) == output[..if has_extras { at } else { done }]
 

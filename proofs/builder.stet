@@ -102,13 +102,6 @@ spec fn ends_with_token(tokens: [[u8]], token: [u8]) -> Bool {
   tokens.size > 0 and tokens[tokens.size - 1] == token
 }
 
-proof fn letter_starts(ignoring: Ignoring, wordings: [[Char]], tokens: [[u8]]) {
-  claim ignoring.starts(wordings, :letter, tokens)
-    == (ignoring.gives(wordings, :character, :empty, tokens)
-      or (ends_with_token(tokens, " ".bytes)
-        and ignoring.gives(wordings, :character, :spaced, without_last(tokens))))
-}
-
 proof fn character_gives(ignoring: Ignoring, wordings: [[Char]], char: Char, tokens: [[u8]]) {
   spec longer = followed_by(wordings, [char])
   spec before = without_last(tokens)
@@ -167,13 +160,6 @@ proof fn punctuation_starts(ignoring: Ignoring, wordings: [[Char]], char: Char, 
   prove every wording in wordings { ignoring.adds_mark(wording, char) } by {
     mark_is_added(ignoring, wording, char)
   }
-}
-
-proof fn space_starts(ignoring: Ignoring, wordings: [[Char]], tokens: [[u8]]) {
-  spec longer = followed_by(wordings, [' '])
-
-  claim ignoring.starts(longer, :digit, tokens) == ignoring.starts(longer, :letter, tokens)
-  claim ignoring.starts(longer, :point, tokens) == ignoring.starts(longer, :letter, tokens)
 }
 
 proof fn space_gives(ignoring: Ignoring, wordings: [[Char]], unit: Unit, tokens: [[u8]]) {
@@ -304,12 +290,9 @@ proof fn plain_start_is_covered(ends: Ends, nodes: [Node], wordings: [[Char]], i
   claim every tokens: List<Text> {
     ends.read_at_start(nodes, none, tokens) == ignoring.starts(wordings, :letter, tokens)
   } by {
-    prove ends.agree_on(nodes, wordings, :character, ignoring, tokens)
     if tokens.size > 0 {
       prove ends.agree_on(nodes, wordings, :character, ignoring, tokens[..tokens.size - 1])
     }
-
-    letter_starts(ignoring, wordings, tokens)
   }
 }
 
@@ -445,8 +428,6 @@ proof fn space_is_covered(was: Builder, now: Builder, state: Expansion) {
     plain_start_is_covered(now.ends, now.nodes, next.wordings, was.ignoring)
     prove every tokens: List<Text> {
       now.ends.agree_on_marks(now.nodes, next.wordings, was.ignoring, tokens)
-    } by {
-      space_starts(was.ignoring, state.wordings, tokens)
     }
   }
 }
@@ -473,16 +454,6 @@ proof fn word_is_covered(was: Builder, now: Builder, state: Expansion, word: Str
   prove every tokens: List<Text> {
     now.ends.agree_on(now.nodes, next.wordings, :word, was.ignoring, tokens)
   } by {
-    if tokens.size > 0 {
-      prove was.ends.agree_on(
-        was.nodes,
-        state.wordings,
-        :word,
-        was.ignoring,
-        tokens[..tokens.size - 1],
-      )
-    }
-
     word_gives(was.ignoring, state.wordings, chars_of(word), tokens)
   }
 
@@ -593,13 +564,7 @@ proof fn punctuation_is_covered(was: Builder, now: Builder, state: Expansion, ch
       == was.ignoring.starts(state.wordings, :point, before)
     prove was.ends.read_at_start(was.nodes, none, before)
       == was.ignoring.starts(state.wordings, :letter, before)
-    prove now.ends.read_at_start(now.nodes, none, tokens)
-      == was.ignoring.starts(state.wordings, :letter, tokens)
     punctuation_starts(was.ignoring, state.wordings, char, tokens)
-    prove now.ends.read_at_start(now.nodes, now.ends.before_digit, tokens)
-        == was.ignoring.starts(next.wordings, :digit, tokens) by {
-      cases char == '.'
-    }
   }
 }
 

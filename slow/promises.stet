@@ -31,8 +31,14 @@ pub fn tokens_in_one_word(word: Str, marked: Str) -> Int {
   claim if is_word { result == 1 }
 
   proof if is_word { scoring.nothing_else_is_ignored(word, Ignoring {}) }
+
+  // The claim doesn't need the rest, but citing one has Stet prove it here. This is about layout.
   proof scoring.spacing_a_bar_changes_nothing(['a'], ['b'])
+
+  // This is about case.
   proof scoring.ignored_case_changes_nothing(word, word, Ignoring { case: true })
+
+  // This is about punctuation.
   proof if marked.chars.remaining() == chars + ['!'] {
     scoring.ignored_punctuation_changes_nothing(word, marked, chars.size, '!', Ignoring {
       punctuation: true,
