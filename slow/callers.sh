@@ -14,10 +14,10 @@ stet add "$package" local/scoring > /dev/null
 
 failures=0
 
-# Releases the program on standard input, whose output has to start with the line $2.
+# Proves and releases the program on standard input, whose output has to start with the line $2.
 check() {
   cat > src/main.stet
-  if ! stet release > "$work/log" 2>&1; then
+  if ! { stet prove && stet release; } > "$work/log" 2>&1; then
     echo "FAILED: $1"
     cat "$work/log"
     failures=$((failures + 1))
