@@ -214,7 +214,8 @@ test "two outputs that differ only in what's ignored get the same results" (
   expect by_characters(reference, varied, ignoring) == by_characters(reference, plain, ignoring)
 }
 
-test "a number is left just as it was written, whatever punctuation is around it" (digits: u16) {
+test "a number is left just as it was written, whatever punctuation is around it" {
+  digits = each(0..100)
   sign = each("", "-", "–")
   point = each("", ".", "0.")
   unit = each("", "%", "％", "﹪", "٪", "‰", "‱")
