@@ -164,6 +164,24 @@ test "of equally good pairings, the one with the latest tokens is taken" {
   expect mistakes_of("the big dog", "the x") == [:omitted("big"), :substituted("dog", "x")]
 }
 
+test "likeness is that of the tokens that are left after ignoring" {
+  expect mistakes_of("the COLOUR, red", "the color")
+    == [:omitted("COLOUR,"), :substituted("red", "color")]
+
+  both = Ignoring { case: true, punctuation: true }
+  expect Reference.words("the COLOUR, red", both).align(words("the color", both)).steps
+    == [:matched("the"), :substituted("colour", "color"), :omitted("red")]
+}
+
+test "likeness doesn't choose among readings" {
+  expect mistakes_of("[red | gray]", "gray!") == [:substituted("red", "gray!")]
+}
+
+test "by characters, the latest of the unlike tokens is the one that's confused" {
+  expect Reference.characters("abc").align(characters("x")).steps
+    == [:omitted("a"), :omitted("b"), :substituted("c", "x")]
+}
+
 test "lists of mistakes and reports follow the pairing" {
   result = graded(List.filled(10, ("the colour red", "the color")))
   expect result.confusions() == [Confusion { expected: "colour", produced: "color", count: 10 }]

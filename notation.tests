@@ -65,6 +65,17 @@ test "a fault is reported with its place" {
 expect "{NotationError { fault: :unclosed, at: 3 }}"
   == "byte 3 of the reference: this bracket is never closed"
 
+test "a label in brackets is refused with advice, at its place in bytes" {
+  _ = Reference.words("\u{e9} [noise]") catch error {
+    expect "{error}"
+      == "byte 3 of the reference: "
+        + `[ ] needs a |, so write (word) if it's optional, or \[word\] if it's literal`
+    return
+  }
+
+  expect false
+}
+
 test "deep nesting doesn't overflow the stack" {
   depth = 100_000
   expect has_readings(Reference.words("(".repeat(depth) + "a" + ")".repeat(depth)), ["a", ""])
@@ -250,6 +261,16 @@ test "every short text of digits, points and dashes is read and split as the mod
 
     expect wrong.first_items(3) == []
   }
+}
+
+test "only a point or an en dash before an ASCII digit is kept, in outputs and references alike" {
+  (text, ignoring) = (".–5 —5 .٥ ＃1 –.1250‰.", Ignoring { punctuation: true })
+  expect words(text, ignoring) == ["–5", "5", "٥", "1", "–.1250‰"]
+  expect has_readings(Reference.words(text, ignoring), ["–5/5/٥/1/–.1250‰"])
+
+  tokens = characters(text, ignoring)
+  expect tokens.size == 16 and tokens.join("") == "–5 5 ٥ 1 –.1250‰"
+  expect has_readings(Reference.characters(text, ignoring), [tokens.join("/")])
 }
 
 test "whatever is ignored, outputs are split as the model splits them" (

@@ -8,6 +8,13 @@ test "fragments are shared with the chosen reading" {
   expect overlap.precision() == 1.0 and overlap.recall() == 0.5 and overlap.f_score() == 2.0 / 3.0
 }
 
+test "where two readings tie, the order of the alternatives decides the overlap" {
+  (reference, shared) = each(("[a b c x y | a x c y e]", 2), ("[a x c y e | a b c x y]", 0))
+  result = graded([(reference, "a b c d e")])
+  expect result.counts == Counts { matches: 3, substitutions: 2 }
+  expect result.overlap(2) == Overlap { shared, in_readings: 4, in_outputs: 4 }
+}
+
 test "repeating a fragment gains nothing" {
   expect graded([("the cat on the mat", "the the the the")]).overlap(1).shared == 2
 }

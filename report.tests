@@ -1,5 +1,5 @@
 import ./tests/helpers {
-  compared_by_group, dealt_into, for_first, graded, graded_by_group, speakers,
+  compared_by_group, dealt_into, for_first, for_second, graded, graded_by_group, speakers,
 }
 
 test "a grade's report has its figures and its commonest mistakes" {
@@ -361,6 +361,46 @@ test "a comparison's opening lines count its groups" {
   lines = compared_by_group(dealt_into(groups)).report().lines()
   expect lines[0] == headline
   expect lines[3] == "Resampled 10000 times over {counted_groups}, with seed 0"
+}
+
+test "the second system wins on six groups of two items, and not on five" {
+  (groups, headline) = each(
+    (6, "B reliably beats A."),
+    (5, "No winner: B made fewer errors on 5 groups, and at least 6 are needed."),
+  )
+
+  items = List.filled_by(2 * groups, at => for_second("{at / 2}"))
+  expect compared_by_group(items).report().lines()[0] == headline
+}
+
+test "a group of silence has a rate and a difference, and is listed by them" {
+  report = compare_by_group(
+    [Reference.words(""), Reference.words("a b c d")],
+    [words("uh um"), words("a b c d")],
+    [words(""), words("a b c x")],
+    ["quiet", "talk"],
+  ).report(listed: 0)
+
+  expect report.lines()[1] == "Error rate of A minus B: 25.00 points"
+  expect report.ends_with("""
+    Groups
+      Name     Items  A errors   A rate  B errors  B rate  Difference (points)
+      "talk"       1         0    0.00%         1  25.00%               -25.00
+      "quiet"      1         2  200.00%         0   0.00%               200.00
+    """)
+}
+
+test "ignoring case leaves two forms of one letter apart, in a report by group" {
+  ignoring = Ignoring { case: true }
+  report = compare_by_group(
+    [Reference.words("CAF\u{c9}", ignoring)],
+    [words("caf\u{e9}", ignoring)],
+    [words("cafe\u{301}", ignoring)],
+    ["ann"],
+  ).report()
+
+  expect not report.contains(" by A")
+  expect report.ends_with("Commonest confusions by B\n  1  " + `"caf\u{e9}" -> "cafe\u{301}"`)
 }
 
 test "where the groups don't confirm a lower rate, the report says how many there are" {
