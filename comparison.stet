@@ -25,8 +25,8 @@ pub type Comparison {
   claim @first_ahead == items_ahead(@first, @second)
   claim @second_ahead == items_ahead(@second, @first)
   claim @differing_items == @first_ahead + @second_ahead
-  claim @differing_items == gaps_of(paired_counts(@first, @second)).size
-  claim @luck.is_of(gaps_of(paired_counts(@first, @second)), @resampling)
+  claim @differing_items == gaps_of(counts_by_item(@first, @second)).size
+  claim @luck.is_of(gaps_of(counts_by_item(@first, @second)), @resampling)
 
 // Grades two systems' outputs, and resamples the items to see how far their rates could differ.
 // It takes the references and not two grades, so that the items are sure to be the same ones.
@@ -45,42 +45,47 @@ pub fn compare(
   // All that a verdict rests on comes from those items, and from the caller's settings.
   claim if succeeds { result.resampling == resampling }
   claim if succeeds {
-    result.interval.is_bootstrap_of(paired_counts(result.first, result.second), resampling)
+    result.interval.is_bootstrap_of(counts_by_item(result.first, result.second), resampling)
   }
 
   claim if succeeds {
-    result.differing_items == paired_counts(result.first, result.second)
+    result.differing_items == counts_by_item(result.first, result.second)
       .count(item => errors_of(item.first) != errors_of(item.second))
   }
 
   first = grade(references, first_outputs)
   second = grade(references, second_outputs)
-  items = item_pairs(first, second)
+  items = item_counts(first, second)
+  (first_ahead, second_ahead) = count_ahead(items)
   Comparison {
     first,
     second,
     resampling,
     interval: resampled_interval(items, resampling),
-    first_ahead: items.count(item => item.first.errors() < item.second.errors()),
-    second_ahead: items.count(item => item.second.errors() < item.first.errors()),
-    differing_items: items.count(item => item.first.errors() != item.second.errors()),
+    first_ahead,
+    second_ahead,
+    differing_items: first_ahead + second_ahead,
     luck: luck_of(items, resampling),
   }
 }
 
-fn item_pairs(first: Grade, second: Grade) -> List<Pair> {
+fn item_counts(first: Grade, second: Grade) -> List<BothCounts> {
   require first.alignments.size == second.alignments.size
-  claim result == paired_counts(first, second)
+  claim result == counts_by_item(first, second)
+  claim result.count(item => errors_of(item.first) < errors_of(item.second))
+    == items_ahead(first, second)
+  claim result.count(item => errors_of(item.second) < errors_of(item.first))
+    == items_ahead(second, first)
 
   List.filled_by(first.alignments.size, at => {
-    Pair { first: first.alignments[at].counts(), second: second.alignments[at].counts() }
+    BothCounts { first: first.alignments[at].counts(), second: second.alignments[at].counts() }
   })
 }
 
 // The two systems' counts for each item.
-spec fn paired_counts(first: Grade, second: Grade) -> [Pair] {
+spec fn counts_by_item(first: Grade, second: Grade) -> [BothCounts] {
   range_list(0, min(first.alignments.size, second.alignments.size)).map(at => {
-    Pair { first: first.alignments[at].counts(), second: second.alignments[at].counts() }
+    BothCounts { first: first.alignments[at].counts(), second: second.alignments[at].counts() }
   })
 }
 
@@ -92,7 +97,7 @@ spec fn items_ahead(one: Grade, other: Grade) -> Int {
 }
 
 // The first system's error rate minus the second's, on the collection itself.
-pub fn Comparison.difference(self) -> F64 { @first.error_rate() - @second.error_rate() }
+pub fn Comparison.difference(self) -> F64 { BothCounts.of(@first, @second).difference() }
 
 // A system wins if it has the lower error rate, the whole interval is on its side of a tie, and
 // it made fewer errors, both on enough items and in all, by a gap that's unlikely to be luck.
@@ -122,7 +127,7 @@ pub fn Comparison.verdict(self) -> Verdict {
 
   // Nor does one whose gap in errors could well be luck. With more items, that's only estimated.
   spec is_beyond_luck =
-    are_beyond_luck(gaps_of(paired_counts(@first, @second)), @resampling.confidence)
+    are_beyond_luck(gaps_of(counts_by_item(@first, @second)), @resampling.confidence)
 
   claim if result is :first_wins | :second_wins and @differing_items <= 16 { is_beyond_luck }
 
@@ -171,7 +176,7 @@ pub fn Comparison.verdict(self) -> Verdict {
 // that a system is ahead on, and otherwise items.
 type Evidence {
   groups: Size?,
-  totals: Pair,
+  totals: BothCounts,
   resampling: Resampling,
   interval: Interval,
   first_ahead: Size,
@@ -182,7 +187,7 @@ type Evidence {
 fn Comparison.evidence(self) -> Evidence {
   Evidence {
     groups: none,
-    totals: Pair { first: @first.counts, second: @second.counts },
+    totals: BothCounts.of(@first, @second),
     resampling: @resampling,
     interval: @interval,
     first_ahead: @first_ahead,
@@ -204,7 +209,7 @@ type Lead { is_first: Bool, ahead: Size, errors: Int, other_errors: Int }
 
 // A system leads if it has the lower rate, and the whole interval is on its side of a tie.
 fn Evidence.lead(self) -> Lead? {
-  Pair { first, second } = @totals
+  BothCounts { first, second } = @totals
   if @interval.high < 0.0 and first.error_rate() < second.error_rate() {
     Lead {
       is_first: true,

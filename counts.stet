@@ -31,3 +31,44 @@ pub fn Counts.plus(self, other: Counts) -> Counts {
     extras: @extras + other.extras,
   }
 }
+
+// Both systems' counts for one item, one group or a whole collection.
+type BothCounts { first: Counts, second: Counts }
+
+fn BothCounts.of(first: Grade, second: Grade) -> BothCounts {
+  BothCounts { first: first.counts, second: second.counts }
+}
+
+// The first system's error rate minus the second's.
+fn BothCounts.difference(self) -> F64 {
+  claim not result.is_nan()
+
+  @first.error_rate() - @second.error_rate()
+}
+
+// The numbers of items or groups on which the first system made fewer errors, and on which the
+// second did.
+fn count_ahead(counts: [BothCounts]) -> (Size, Size) {
+  claim result.0 == counts.count(both => errors_of(both.first) < errors_of(both.second))
+  claim result.1 == counts.count(both => errors_of(both.second) < errors_of(both.first))
+
+  (
+    counts.count(both => both.first.errors() < both.second.errors()),
+    counts.count(both => both.second.errors() < both.first.errors()),
+  )
+}
+
+// The claims on counts are written in terms of these definitions.
+
+spec fn errors_of(counts: Counts) -> Int { counts.substitutions + counts.omissions + counts.extras }
+
+spec fn length_of(counts: Counts) -> Int {
+  counts.matches + counts.substitutions + counts.omissions
+}
+
+spec fn Counts.is_sum_of(self, parts: [Counts]) -> Bool {
+  @matches == parts.sum(each => each.matches)
+    and @substitutions == parts.sum(each => each.substitutions)
+    and @omissions == parts.sum(each => each.omissions)
+    and @extras == parts.sum(each => each.extras)
+}

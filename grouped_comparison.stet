@@ -12,9 +12,7 @@ pub type ComparedGroup {
 }
 
 // The first system's error rate minus the second's, on this group.
-pub fn ComparedGroup.difference(self) -> F64 { @pair().difference() }
-
-fn ComparedGroup.pair(self) -> Pair { Pair { first: @first.counts, second: @second.counts } }
+pub fn ComparedGroup.difference(self) -> F64 { BothCounts.of(@first, @second).difference() }
 
 // Differences are compared as fractions, since as floats 0.3 - 0.2 is less than 0.1 - 0.
 fn ComparedGroup.is_listed_before(self, other: ComparedGroup) -> Bool {
@@ -72,23 +70,23 @@ pub type GroupedComparison {
     == @groups.count(group => errors_of(group.first.counts) < errors_of(group.second.counts))
   claim @second_groups_ahead
     == @groups.count(group => errors_of(group.second.counts) < errors_of(group.first.counts))
-  claim any drawn: List<Pair> { are_drawn(drawn, @groups, @resampling, @interval, @luck) }
+  claim any drawn: List<BothCounts> { are_drawn(drawn, @groups, @resampling, @interval, @luck) }
 
-// The interval comes from drawing these pairs, and the chance from swapping them. They're the
-// groups' summed counts, each once, in some order.
+// The interval comes from drawing these counts, and the chance from swapping them. They're the
+// groups' totals, each once, in some order.
 spec fn are_drawn(
-  pairs: [Pair],
+  counts: [BothCounts],
   groups: [ComparedGroup],
   resampling: Resampling,
   interval: Interval,
   luck: Luck,
 ) -> Bool {
-  is_permutation(pairs, groups.map(group => Pair {
+  is_permutation(counts, groups.map(group => BothCounts {
     first: group.first.counts,
     second: group.second.counts,
   }))
-    and interval.is_bootstrap_of(pairs, resampling)
-    and luck.is_of(gaps_of(pairs), resampling)
+    and interval.is_bootstrap_of(counts, resampling)
+    and luck.is_of(gaps_of(counts), resampling)
 }
 
 // Grades two systems' outputs, and resamples whole groups to see how far their rates could differ.
@@ -141,47 +139,34 @@ pub fn compare_by_group(
   proof parts_add_up(second, groups.map(group => group.second), by_name, names)
 
   // These are taken before the groups are sorted, or renaming one could change the draws.
-  pairs = groups.map(group => group.pair())
-  (interval, luck) = (resampled_interval(pairs, resampling), luck_of(pairs, resampling))
+  counts = groups.map(group => BothCounts.of(group.first, group.second))
+  (interval, luck) = (resampled_interval(counts, resampling), luck_of(counts, resampling))
   spec unsorted = groups
   var listed = groups
   listed.sort_with((a, b) => a.is_listed_before(b))
   proof order_changes_no_total(listed, unsorted, first, second)
   prove every at in 0..names.size { listed.count(group => group.positions.has(at)) == 1 }
-  prove are_drawn(pairs, listed, resampling, interval, luck)
+  prove are_drawn(counts, listed, resampling, interval, luck)
 
-  items = item_pairs(first, second)
-  (first_groups_ahead, second_groups_ahead) = groups_ahead(listed)
+  (first_ahead, second_ahead) = count_ahead(item_counts(first, second))
+  (first_groups_ahead, second_groups_ahead) = count_ahead(counts)
   GroupedComparison {
     first,
     second,
     groups: listed,
     resampling,
     interval,
-    first_ahead: items.count(item => item.first.errors() < item.second.errors()),
-    second_ahead: items.count(item => item.second.errors() < item.first.errors()),
-    differing_items: items.count(item => item.first.errors() != item.second.errors()),
+    first_ahead,
+    second_ahead,
+    differing_items: first_ahead + second_ahead,
     first_groups_ahead,
     second_groups_ahead,
     luck,
   }
 }
 
-// The numbers of groups on which the first system made fewer errors, and on which the second did.
-fn groups_ahead(groups: [ComparedGroup]) -> (Size, Size) {
-  claim result.0
-    == groups.count(group => errors_of(group.first.counts) < errors_of(group.second.counts))
-  claim result.1
-    == groups.count(group => errors_of(group.second.counts) < errors_of(group.first.counts))
-
-  (
-    groups.count(group => group.first.counts.errors() < group.second.counts.errors()),
-    groups.count(group => group.second.counts.errors() < group.first.counts.errors()),
-  )
-}
-
 // The first system's error rate minus the second's, on the collection itself.
-pub fn GroupedComparison.difference(self) -> F64 { @first.error_rate() - @second.error_rate() }
+pub fn GroupedComparison.difference(self) -> F64 { BothCounts.of(@first, @second).difference() }
 
 // As `Comparison.verdict`, with groups in place of items. A lead on too few is `too_few_items`.
 pub fn GroupedComparison.verdict(self) -> Verdict {
@@ -208,7 +193,7 @@ pub fn GroupedComparison.verdict(self) -> Verdict {
   // Nor does a system win if swapping whole groups would often give as wide a gap in errors. With
   // more groups that differ, that's only estimated.
   claim if result is :first_wins | :second_wins {
-    every drawn: List<Pair> {
+    every drawn: List<BothCounts> {
       if are_drawn(drawn, @groups, @resampling, @interval, @luck) and gaps_of(drawn).size <= 16 {
         are_beyond_luck(gaps_of(drawn), @resampling.confidence)
       }
@@ -221,7 +206,7 @@ pub fn GroupedComparison.verdict(self) -> Verdict {
 fn GroupedComparison.evidence(self) -> Evidence {
   Evidence {
     groups: @groups.size,
-    totals: Pair { first: @first.counts, second: @second.counts },
+    totals: BothCounts.of(@first, @second),
     resampling: @resampling,
     interval: @interval,
     first_ahead: @first_groups_ahead,

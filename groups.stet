@@ -112,10 +112,3 @@ spec fn Grade.is_part_of(self, whole: Grade, positions: [Int]) -> Bool {
     0 <= at < whole.alignments.size and @alignments[i] == whole.alignments[at]
   }
 }
-
-spec fn Counts.is_sum_of(self, parts: [Counts]) -> Bool {
-  @matches == parts.sum(each => each.matches)
-    and @substitutions == parts.sum(each => each.substitutions)
-    and @omissions == parts.sum(each => each.omissions)
-    and @extras == parts.sum(each => each.extras)
-}

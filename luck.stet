@@ -15,7 +15,7 @@ fn Luck.is_unlikely(self, confidence: Percent) -> Bool {
   100 * @as_far <= @outcomes * (100 - confidence)
 }
 
-fn luck_of(items: [Pair], resampling: Resampling) -> Luck {
+fn luck_of(items: [BothCounts], resampling: Resampling) -> Luck {
   claim result.is_of(gaps_of(items), resampling)
 
   gaps = items.map(item => item.first.errors() - item.second.errors()).filter(gap => gap != 0)
@@ -84,7 +84,7 @@ spec fn Luck.is_of(self, gaps: [Int], resampling: Resampling) -> Bool {
 
 // The first system's errors minus the second's, for each item where they differ. Swapping the
 // counts of any other item changes nothing.
-spec fn gaps_of(items: [Pair]) -> [Int] {
+spec fn gaps_of(items: [BothCounts]) -> [Int] {
   items.map(item => errors_of(item.first) - errors_of(item.second)).filter(gap => gap != 0)
 }
 

@@ -3,11 +3,11 @@ import ./tests/model
 type ItemErrors = Int where 0 <= it <= 9
 
 fn luck_with(errors: [(ItemErrors, ItemErrors)], resampling: Resampling = Resampling {}) -> Luck {
-  pairs = errors.map(((first, second)) => {
-    Pair { first: Counts { substitutions: first }, second: Counts { extras: second } }
+  counts = errors.map(((first, second)) => {
+    BothCounts { first: Counts { substitutions: first }, second: Counts { extras: second } }
   })
 
-  luck_of(pairs, resampling)
+  luck_of(counts, resampling)
 }
 
 fn ahead_and_behind(ahead: Size, behind: Size) -> List<(ItemErrors, ItemErrors)> {

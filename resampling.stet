@@ -14,17 +14,7 @@ pub data Resampling { confidence: Percent = 95, draws: Draws = 10_000, seed: Int
 // Bounds on the first system's error rate minus the second's. Below 0, the first is better.
 pub data Interval { low: F64, high: F64 }
 
-// One item's counts for both systems, or one whole group's. They're drawn together, so that an item
-// that's hard for both doesn't widen the interval.
-type Pair { first: Counts, second: Counts }
-
-fn Pair.difference(self) -> F64 {
-  claim not result.is_nan()
-
-  @first.error_rate() - @second.error_rate()
-}
-
-fn resampled_interval(items: [Pair], resampling: Resampling) -> Interval {
+fn resampled_interval(items: [BothCounts], resampling: Resampling) -> Interval {
   claim result.is_bootstrap_of(items, resampling)
 
   var rng = random.new(resampling.seed), differences = List<F64>()
@@ -38,22 +28,23 @@ fn resampled_interval(items: [Pair], resampling: Resampling) -> Interval {
   central_interval(differences, resampling.confidence)
 }
 
-// Sums as many items as there are, drawn with replacement.
-fn resample(items: [Pair], edit rng: random.Rng) -> Pair {
+// Sums as many items as there are, drawn with replacement. Both systems get the same ones, so that
+// an item that's hard for both doesn't widen the interval.
+fn resample(items: [BothCounts], edit rng: random.Rng) -> BothCounts {
   claim result.is_sum_of(picks(old rng, items, items.size))
   claim rng == after_picks(old rng, items, items.size)
 
   var first = Counts {}, second = Counts {}
   for count in 0..items.size {
     invariant rng == after_picks(old rng, items, count)
-    invariant Pair { first, second }.is_sum_of(picks(old rng, items, count))
+    invariant BothCounts { first, second }.is_sum_of(picks(old rng, items, count))
 
     item = items[rng.below(items.size)]
     first = first.plus(item.first)
     second = second.plus(item.second)
   }
 
-  Pair { first, second }
+  BothCounts { first, second }
 }
 
 // Leaves out as many values at each end as the confidence allows.
@@ -75,7 +66,7 @@ fn central_interval(values: [F64], confidence: Percent) -> Interval {
 
 // The claims above are written in terms of these definitions.
 
-spec fn Interval.is_bootstrap_of(self, items: [Pair], resampling: Resampling) -> Bool {
+spec fn Interval.is_bootstrap_of(self, items: [BothCounts], resampling: Resampling) -> Bool {
   @is_central(drawn_differences(items, resampling, resampling.draws), resampling.confidence)
 }
 
@@ -90,7 +81,7 @@ spec fn Interval.is_central(self, values: [F64], confidence: Int) -> Bool {
 }
 
 // A draw picks as many items as there are, and both systems' rates come from those same items.
-spec fn drawn_differences(items: [Pair], resampling: Resampling, draws: Int) -> [F64] {
+spec fn drawn_differences(items: [BothCounts], resampling: Resampling, draws: Int) -> [F64] {
   if draws <= 0 { return [] }
   drawn = picks(generator_for(resampling, items, draws - 1), items, items.size)
   difference = rate_of(
@@ -106,13 +97,7 @@ spec fn rate_of(errors: Int, length: Int) -> F64 {
   F64(errors) / F64(max(length, 1))
 }
 
-spec fn errors_of(counts: Counts) -> Int { counts.substitutions + counts.omissions + counts.extras }
-
-spec fn length_of(counts: Counts) -> Int {
-  counts.matches + counts.substitutions + counts.omissions
-}
-
-spec fn Pair.is_sum_of(self, items: [Pair]) -> Bool {
+spec fn BothCounts.is_sum_of(self, items: [BothCounts]) -> Bool {
   errors_of(@first) == items.sum(item => errors_of(item.first))
     and length_of(@first) == items.sum(item => length_of(item.first))
     and errors_of(@second) == items.sum(item => errors_of(item.second))
@@ -120,20 +105,20 @@ spec fn Pair.is_sum_of(self, items: [Pair]) -> Bool {
 }
 
 // The generator as a draw begins, which is as the draw before left it.
-spec fn generator_for(resampling: Resampling, items: [Pair], draw: Int) -> random.Rng {
+spec fn generator_for(resampling: Resampling, items: [BothCounts], draw: Int) -> random.Rng {
   if draw <= 0 { return random.new(resampling.seed) }
   after_picks(generator_for(resampling, items, draw - 1), items, items.size)
 }
 
 // The next items that a generator picks. Each time, it picks from all of them.
-spec fn picks(start: random.Rng, items: [Pair], count: Int) -> [Pair] {
+spec fn picks(start: random.Rng, items: [BothCounts], count: Int) -> [BothCounts] {
   if not 0 < count <= items.size <= Size.max_items() { return [] }
   var rng = after_picks(start, items, count - 1)
   at = rng.below(items.size)
   picks(start, items, count - 1) + [items[at]]
 }
 
-spec fn after_picks(start: random.Rng, items: [Pair], count: Int) -> random.Rng {
+spec fn after_picks(start: random.Rng, items: [BothCounts], count: Int) -> random.Rng {
   if not 0 < count <= items.size <= Size.max_items() { return start }
   var rng = after_picks(start, items, count - 1)
   _ = rng.below(items.size)

@@ -1,6 +1,6 @@
 // An item whose readings have ten tokens.
-fn item(first_errors: Size, second_errors: Size) -> Pair {
-  Pair {
+fn item(first_errors: Size, second_errors: Size) -> BothCounts {
+  BothCounts {
     first: Counts { matches: 10 - first_errors, substitutions: first_errors },
     second: Counts { matches: 10 - second_errors, substitutions: second_errors },
   }
@@ -30,8 +30,8 @@ test "both systems get the same items in each draw" {
 test "a draw's rates come from its summed counts, and each system's own readings" {
   // Half of the draws have one of each, for 1/10 - 1/20. Averaged rates would give 1/2 - 1/8.
   items = [
-    Pair { first: Counts { omissions: 1 }, second: Counts { matches: 3, omissions: 1 } },
-    Pair { first: Counts { matches: 9 }, second: Counts { matches: 16 } },
+    BothCounts { first: Counts { omissions: 1 }, second: Counts { matches: 3, omissions: 1 } },
+    BothCounts { first: Counts { matches: 9 }, second: Counts { matches: 16 } },
   ]
 
   expect resampled_interval(items, Resampling { confidence: 20 })
@@ -39,7 +39,7 @@ test "a draw's rates come from its summed counts, and each system's own readings
 }
 
 test "a draw of only silent items still has a difference" {
-  items = [Pair { first: Counts { extras: 1 }, second: Counts {} }, item(0, 0)]
+  items = [BothCounts { first: Counts { extras: 1 }, second: Counts {} }, item(0, 0)]
   expect resampled_interval(items, Resampling {}) == Interval { low: 0.0, high: 2.0 }
 }
 
