@@ -170,20 +170,10 @@ pub fn GroupedComparison.difference(self) -> F64 { BothCounts.of(@first, @second
 
 // As `Comparison.verdict`, with groups in place of items. A lead on too few is `too_few_items`.
 pub fn GroupedComparison.verdict(self) -> Verdict {
-  spec first_errors = errors_of(@first.counts)
-  spec second_errors = errors_of(@second.counts)
-  spec first_leads = @interval.high < 0.0 and @first.error_rate() < @second.error_rate()
-  spec second_leads = @interval.low > 0.0 and @second.error_rate() < @first.error_rate()
-  spec first_has_enough = rules_out_luck(@first_groups_ahead, @resampling.confidence)
-  spec second_has_enough = rules_out_luck(@second_groups_ahead, @resampling.confidence)
-  spec is_unlikely = 100 * @luck.as_far <= @luck.outcomes * (100 - @resampling.confidence)
-
-  claim (result is :first_wins)
-    == (first_leads and first_has_enough and first_errors < second_errors and is_unlikely)
-  claim (result is :second_wins)
-    == (second_leads and second_has_enough and second_errors < first_errors and is_unlikely)
-  claim (result is :too_few_items)
-    == ((first_leads and not first_has_enough) or (second_leads and not second_has_enough))
+  claim result.follows_from(
+    @first, @second, @first_groups_ahead, @second_groups_ahead, @interval, @luck,
+    @resampling.confidence,
+  )
 
   // One speaker never decides, and nor do five at 95%, however much they said.
   claim if result is :first_wins | :second_wins {
@@ -205,8 +195,9 @@ pub fn GroupedComparison.verdict(self) -> Verdict {
 
 fn GroupedComparison.evidence(self) -> Evidence {
   Evidence {
-    groups: @groups.size,
-    totals: BothCounts.of(@first, @second),
+    first: @first,
+    second: @second,
+    groups: @groups,
     resampling: @resampling,
     interval: @interval,
     first_ahead: @first_groups_ahead,

@@ -30,12 +30,7 @@ pub fn Comparison.report(
   second_name: Str = "B",
   listed: Size = 10,
 ) -> Text {
-  (first, second) = (visible(first_name), visible(second_name))
-  paragraphs(
-    [@evidence().conclusion(first, second), side_by_side(first, @first, second, @second)]
-      + @first.mistakes(listed, " by {first}")
-      + @second.mistakes(listed, " by {second}")
-  )
+  @evidence().report(first_name, second_name, listed)
 }
 
 // As `Comparison.report`, with a row for every group between the figures and the mistakes.
@@ -45,6 +40,10 @@ pub fn GroupedComparison.report(
   second_name: Str = "B",
   listed: Size = 10,
 ) -> Text {
+  @evidence().report(first_name, second_name, listed)
+}
+
+fn Evidence.report(self, first_name: Str, second_name: Str, listed: Size) -> Text {
   (first, second) = (visible(first_name), visible(second_name))
   headings: List<Text> = [
     "Name",
@@ -57,17 +56,18 @@ pub fn GroupedComparison.report(
   ]
 
   paragraphs(
-    [@evidence().conclusion(first, second), side_by_side(first, @first, second, @second)]
-      + group_table(headings, @groups.map(group => group.row()))
+    [@conclusion(first, second), side_by_side(first, @first, second, @second)]
+      + group_table(headings, (@groups else []).map(group => group.row()))
       + @first.mistakes(listed, " by {first}")
       + @second.mistakes(listed, " by {second}")
   )
 }
 
 fn Evidence.conclusion(self, first_name: Str, second_name: Str) -> Text {
+  difference = BothCounts.of(@first, @second).difference()
   """
     {@headline(first_name, second_name)}
-    Error rate of {first_name} minus {second_name}: {hundredths(@totals.difference())} points
+    Error rate of {first_name} minus {second_name}: {hundredths(difference)} points
     {@resampling.confidence}% interval: {hundredths(@interval.low)} to {hundredths(@interval.high)}
     Resampled {@resampling.draws} times{@over_groups()}, with seed {@resampling.seed}
     """
@@ -96,7 +96,10 @@ fn Evidence.headline(self, first_name: Str, second_name: Str) -> Text {
   }
 }
 
-fn Evidence.over_groups(self) -> Text { " over {counted(@groups else return "", "group")}" }
+fn Evidence.over_groups(self) -> Text {
+  groups = @groups else return ""
+  " over {counted(groups.size, "group")}"
+}
 
 // `with_noun` would add commas, which the report's other figures don't have.
 fn counted(count: Int, noun: Str) -> Text {

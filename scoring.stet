@@ -11,7 +11,7 @@
 pub module
 
 part reference, notation, ignoring, counts, alignment, search, pairing, grade, overlap, resampling
-part luck, comparison, groups, grouped_comparison, report, wording
+part luck, verdict, comparison, groups, grouped_comparison, report, wording
 part proofs/reference, proofs/builder, proofs/scan, proofs/layout, proofs/grammar, proofs/search
 part proofs/pairing, proofs/resampling, proofs/groups, proofs/ignoring
 
