@@ -33,7 +33,7 @@ Your program can have claims of its own, and rest them on [the package's](#whats
 | Write | For |
 |-|-|
 | `(you know)` | Words that may be left out, all together |
-| `[it is \| it's]` | Alternatives. One may be empty, and groups may be nested |
+| `[it is \| it's]` | Alternatives. One may be empty, and brackets may be nested |
 | `\(` | A literal mark. The same goes for the other brackets, the bar and the backslash |
 
 | Tokens | The reference | The output |

@@ -23,7 +23,7 @@ pub NotationError is Shown {
   fn text(self) -> Text { "byte {@at} of the reference: {@fault.advice}" }
 }
 
-// Reads a reference whose tokens are words, such as "(well) it [is not | isn't] late". Groups can
+// Reads a reference whose tokens are words, such as "(well) it [is not | isn't] late". Brackets can
 // be nested, an alternative can be empty, and a backslash makes any of ( ) [ ] | \ literal. Where a
 // bar has whitespace directly on both sides, that whitespace is layout, and belongs to no reading.
 pub fn Reference.words(text: Str, ignoring: Ignoring = Ignoring {}) -> Reference
@@ -221,14 +221,14 @@ type Ends {
 }
 
 // A bracket that's open. `finished` has the ends of the alternatives that a bar has closed.
-type Group { bracket: Bracket, at: Size, entry: Ends, finished: Ends? = none }
+type OpenBracket { bracket: Bracket, at: Size, entry: Ends, finished: Ends? = none }
 
-// Open groups are kept in a list, so that no depth of nesting can overflow the stack.
+// Open brackets are kept in a list, so that no depth of nesting can overflow the stack.
 type Builder {
   ignoring: Ignoring,
   nodes: List<Node> = [:start],
   ends: Ends = Ends { empty: 0 },
-  groups: List<Group> = [],
+  brackets: List<OpenBracket> = [],
 }
 
 // `state` lists the wordings of the text so far, and is only there for the proof.
@@ -358,30 +358,30 @@ fn Builder.add_space(edit self) {
 }
 
 fn Builder.open(edit self, bracket: Bracket, at: Size) {
-  @groups.push(Group { bracket, at, entry: @ends })
+  @brackets.push(OpenBracket { bracket, at, entry: @ends })
 }
 
 fn Builder.next_alternative(edit self, at: Size) fails NotationError {
-  group = @groups.pop() else fail NotationError { fault: :stray_bar, at }
-  if group.bracket != :square { fail NotationError { fault: :stray_bar, at } }
-  finished = @merge(group.finished else Ends {}, @ends)
-  @groups.push(Group { ..group, finished })
-  @ends = group.entry
+  open = @brackets.pop() else fail NotationError { fault: :stray_bar, at }
+  if open.bracket != :square { fail NotationError { fault: :stray_bar, at } }
+  finished = @merge(open.finished else Ends {}, @ends)
+  @brackets.push(OpenBracket { ..open, finished })
+  @ends = open.entry
 }
 
 fn Builder.close(edit self, bracket: Bracket, at: Size) fails NotationError {
-  group = @groups.pop() else fail NotationError { fault: :unopened, at }
-  if group.bracket != bracket { fail NotationError { fault: :unopened, at } }
+  open = @brackets.pop() else fail NotationError { fault: :unopened, at }
+  if open.bracket != bracket { fail NotationError { fault: :unopened, at } }
   others = match bracket {
-    :round => group.entry
-    :square => group.finished else fail NotationError { fault: :no_alternative, at: group.at }
+    :round => open.entry
+    :square => open.finished else fail NotationError { fault: :no_alternative, at: open.at }
   }
 
   @ends = @merge(others, @ends)
 }
 
 fn Builder.finish(take self) -> Reference fails NotationError {
-  if @groups.last() is some(group) { fail NotationError { fault: :unclosed, at: group.at } }
+  if @brackets.last() is some(open) { fail NotationError { fault: :unclosed, at: open.at } }
   end = @join_all(@ends)
   Reference { nodes: @nodes, end }  // allow(slow-guard): it's one pass for each reference
 }

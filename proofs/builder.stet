@@ -8,12 +8,12 @@ part of scoring
 spec data Expansion {
   unit: Unit,
   wordings: List<List<Char>> = [[]],
-  groups: List<OpenGroup> = [],
+  brackets: List<ListedBracket> = [],
   is_malformed: Bool = false,
   splits_word: Bool = false,
 }
 
-spec data OpenGroup {
+spec data ListedBracket {
   bracket: Bracket,
   entry: List<List<Char>>,
   finished: List<List<Char>> = [],
@@ -27,24 +27,24 @@ spec fn Expansion.after_text(self, chars: [Char]) -> Expansion {
 }
 
 spec fn Expansion.after_open(self, bracket: Bracket) -> Expansion {
-  Expansion { ..self, groups: @groups + [OpenGroup { bracket, entry: @wordings }] }
+  Expansion { ..self, brackets: @brackets + [ListedBracket { bracket, entry: @wordings }] }
 }
 
 spec fn Expansion.after_bar(self) -> Expansion {
-  group = @groups.last() else return Expansion { ..self, is_malformed: true }
-  if group.bracket != :square { return Expansion { ..self, is_malformed: true } }
-  barred = OpenGroup { ..group, finished: group.finished + @wordings, has_bar: true }
-  Expansion { ..self, wordings: group.entry, groups: @groups[..@groups.size - 1] + [barred] }
+  open = @brackets.last() else return Expansion { ..self, is_malformed: true }
+  if open.bracket != :square { return Expansion { ..self, is_malformed: true } }
+  barred = ListedBracket { ..open, finished: open.finished + @wordings, has_bar: true }
+  Expansion { ..self, wordings: open.entry, brackets: @brackets[..@brackets.size - 1] + [barred] }
 }
 
 spec fn Expansion.after_close(self, bracket: Bracket) -> Expansion {
-  group = @groups.last() else return Expansion { ..self, is_malformed: true }
-  if group.bracket != bracket or (bracket == :square and not group.has_bar) {
+  open = @brackets.last() else return Expansion { ..self, is_malformed: true }
+  if open.bracket != bracket or (bracket == :square and not open.has_bar) {
     return Expansion { ..self, is_malformed: true }
   }
 
-  others = if bracket == :round { group.entry } else { group.finished }
-  Expansion { ..self, wordings: others + @wordings, groups: @groups[..@groups.size - 1] }
+  others = if bracket == :round { open.entry } else { open.finished }
+  Expansion { ..self, wordings: others + @wordings, brackets: @brackets[..@brackets.size - 1] }
 }
 
 // How a wording ends, as in `Ends`.
@@ -311,27 +311,27 @@ spec fn Ends.agree_on(
       or node_reads(nodes, @continued, tokens) == ignoring.continues(wordings, tokens))
 }
 
-spec fn Group.stands_for(
+spec fn OpenBracket.stands_for(
   self,
   nodes: [Node],
-  open: OpenGroup,
+  listed: ListedBracket,
   unit: Unit,
   ignoring: Ignoring,
 ) -> Bool {
-  @bracket == open.bracket
-    and (@finished is not none) == open.has_bar
-    and open.entry.size > 0
-    and @entry.cover(nodes, open.entry, unit, ignoring)
-    and (@finished else Ends {}).cover(nodes, open.finished, unit, ignoring)
+  @bracket == listed.bracket
+    and (@finished is not none) == listed.has_bar
+    and listed.entry.size > 0
+    and @entry.cover(nodes, listed.entry, unit, ignoring)
+    and (@finished else Ends {}).cover(nodes, listed.finished, unit, ignoring)
 }
 
 spec fn Builder.stands_for(self, state: Expansion) -> Bool {
   not state.is_refused()
     and state.wordings.size > 0
     and @ends.cover(@nodes, state.wordings, state.unit, @ignoring)
-    and @groups.size == state.groups.size
-    and every at, group in @groups {
-      group.stands_for(@nodes, state.groups[at], state.unit, @ignoring)
+    and @brackets.size == state.brackets.size
+    and every at, open in @brackets {
+      open.stands_for(@nodes, state.brackets[at], state.unit, @ignoring)
     }
 }
 
@@ -346,10 +346,10 @@ spec fn Builder.follows(self, was: Builder) -> Bool {
   extends(was.nodes, @nodes) and @ignoring == was.ignoring
 }
 
-proof fn groups_still_stand(builder: Builder, more: [Node], state: Expansion) {
+proof fn brackets_still_stand(builder: Builder, more: [Node], state: Expansion) {
   require builder.stands_for(state), extends(builder.nodes, more)
-  claim every at, group in builder.groups {
-    group.stands_for(more, state.groups[at], state.unit, builder.ignoring)
+  claim every at, open in builder.brackets {
+    open.stands_for(more, state.brackets[at], state.unit, builder.ignoring)
   }
 }
 
@@ -412,7 +412,7 @@ proof fn merge_covers(
 proof fn space_is_covered(was: Builder, now: Builder, state: Expansion) {
   spec next = state.after_text([' '])
 
-  require was.stands_for(state), now.follows(was), now.groups == was.groups
+  require was.stands_for(state), now.follows(was), now.brackets == was.brackets
   require now.ends == Ends { empty: was.ends.empty, spaced: now.ends.spaced }
   require is_join(was.nodes, was.ends.touching, was.ends.spaced, now.nodes, now.ends.spaced)
 
@@ -436,7 +436,7 @@ proof fn word_is_covered(was: Builder, now: Builder, state: Expansion, word: Str
   spec next = state.after_text(chars_of(word))
   spec token = was.ignoring.spelling(was.ignoring.trimmed(chars_of(word)))
 
-  require was.stands_for(state), now.follows(was), now.groups == was.groups
+  require was.stands_for(state), now.follows(was), now.brackets == was.brackets
   require state.unit == :word, fits(word), is_word(chars_of(word)), was.ends.touching is none
   require now.ends.are_touching(now.nodes)
   require every tokens: List<Text> {
@@ -450,7 +450,7 @@ proof fn word_is_covered(was: Builder, now: Builder, state: Expansion, word: Str
 
   claim now.stands_for(next)
 
-  groups_still_stand(was, now.nodes, state)
+  brackets_still_stand(was, now.nodes, state)
   prove every tokens: List<Text> {
     now.ends.agree_on(now.nodes, next.wordings, :word, was.ignoring, tokens)
   } by {
@@ -479,7 +479,7 @@ spec fn Ends.read_before(self, nodes: [Node], char: Char, tokens: [Text]) -> Boo
 proof fn character_is_covered(was: Builder, now: Builder, state: Expansion, char: Char) {
   spec next = state.after_text([char])
 
-  require was.stands_for(state), now.follows(was), now.groups == was.groups
+  require was.stands_for(state), now.follows(was), now.brackets == was.brackets
   require state.unit == :character, not char.is_space(), not was.ignoring.trims(char)
   require now.ends.are_touching(now.nodes)
   require every tokens: List<Text> {
@@ -490,7 +490,7 @@ proof fn character_is_covered(was: Builder, now: Builder, state: Expansion, char
 
   claim now.stands_for(next)
 
-  groups_still_stand(was, now.nodes, state)
+  brackets_still_stand(was, now.nodes, state)
   plain_start_is_covered(was.ends, was.nodes, state.wordings, was.ignoring)
   prove every tokens: List<Text> {
     now.ends.agree_on(now.nodes, next.wordings, :character, was.ignoring, tokens)
@@ -520,7 +520,7 @@ spec fn Ends.read_with_mark(self, nodes: [Node], char: Char, token: [u8], tokens
 proof fn punctuation_is_covered(was: Builder, now: Builder, state: Expansion, char: Char) {
   spec next = state.after_text([char])
 
-  require was.stands_for(state), now.follows(was), now.groups == was.groups
+  require was.stands_for(state), now.follows(was), now.brackets == was.brackets
   require state.unit == :character, not char.is_space(), was.ignoring.trims(char)
   require now.ends.are_in(now.nodes), now.ends.empty == was.ends.empty
   require now.ends.touching == was.ends.touching, now.ends.spaced == was.ends.spaced
@@ -538,7 +538,7 @@ proof fn punctuation_is_covered(was: Builder, now: Builder, state: Expansion, ch
 
   claim now.stands_for(next)
 
-  groups_still_stand(was, now.nodes, state)
+  brackets_still_stand(was, now.nodes, state)
   prove every tokens: List<Text> {
     now.ends.agree_on(now.nodes, next.wordings, :character, was.ignoring, tokens)
   } by {
@@ -569,35 +569,35 @@ proof fn punctuation_is_covered(was: Builder, now: Builder, state: Expansion, ch
 }
 
 proof fn bar_is_covered(was: Builder, now: Builder, state: Expansion) {
-  spec top = was.groups.size - 1
-  spec earlier = was.groups[top].finished else Ends {}
-  spec finished = now.groups[top].finished else Ends {}
+  spec top = was.brackets.size - 1
+  spec earlier = was.brackets[top].finished else Ends {}
+  spec finished = now.brackets[top].finished else Ends {}
 
   require was.stands_for(state), now.follows(was), not state.after_bar().is_refused()
-  require now.groups.size == was.groups.size, now.groups[..top] == was.groups[..top]
-  require now.groups[top] == Group { ..was.groups[top], finished },
-    now.ends == was.groups[top].entry
+  require now.brackets.size == was.brackets.size, now.brackets[..top] == was.brackets[..top]
+  require now.brackets[top] == OpenBracket { ..was.brackets[top], finished },
+    now.ends == was.brackets[top].entry
   require is_merge(was.nodes, earlier, was.ends, now.nodes, finished)
 
   claim now.stands_for(state.after_bar())
 
-  groups_still_stand(was, now.nodes, state)
-  listed = state.groups[top].finished
+  brackets_still_stand(was, now.nodes, state)
+  listed = state.brackets[top].finished
   merge_covers(was.nodes, earlier, was.ends, now.nodes, finished, listed, state, was.ignoring)
 }
 
 proof fn close_is_covered(was: Builder, now: Builder, state: Expansion, bracket: Bracket) {
-  spec top = was.groups.size - 1
-  spec group = was.groups[top]
-  spec others = if bracket == :round { group.entry } else { group.finished else Ends {} }
+  spec top = was.brackets.size - 1
+  spec open = was.brackets[top]
+  spec others = if bracket == :round { open.entry } else { open.finished else Ends {} }
 
   require was.stands_for(state), now.follows(was)
-  require not state.after_close(bracket).is_refused(), now.groups == was.groups[..top]
+  require not state.after_close(bracket).is_refused(), now.brackets == was.brackets[..top]
   require is_merge(was.nodes, others, was.ends, now.nodes, now.ends)
 
   claim now.stands_for(state.after_close(bracket))
 
-  groups_still_stand(was, now.nodes, state)
+  brackets_still_stand(was, now.nodes, state)
 }
 
 spec fn Expansion.after_piece(self, piece: Piece) -> Expansion {
@@ -624,7 +624,7 @@ spec fn Piece.is_valid(self) -> Bool {
   if self is :letters(letters) { is_word(chars_of(letters)) } else { true }
 }
 
-spec fn Expansion.is_accepted(self) -> Bool { not @is_refused() and @groups.size == 0 }
+spec fn Expansion.is_accepted(self) -> Bool { not @is_refused() and @brackets.size == 0 }
 
 // So the code may stop at the first fault, though an Expansion reads on.
 proof fn a_refusal_stands(pieces: [(Size, Piece)], unit: Unit) {

@@ -61,16 +61,16 @@ spec fn Cursor.is_in_choice(
   splits: Bool,
   has_bar: Bool,
 ) -> Bool {
-  group = @state.groups.last() else return false
+  open = @state.brackets.last() else return false
   closed = Expansion {
     ..@state,
-    wordings: group.finished + @state.wordings,
-    groups: @state.groups[..@state.groups.size - 1],
+    wordings: open.finished + @state.wordings,
+    brackets: @state.brackets[..@state.brackets.size - 1],
   }
 
-  group.bracket == :square
-    and group.entry == from.wordings
-    and group.has_bar == has_bar
+  open.bracket == :square
+    and open.entry == from.wordings
+    and open.has_bar == has_bar
     and Cursor { ..self, state: closed }.has_passed(from, wordings, splits)
 }
 

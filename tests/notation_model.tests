@@ -107,7 +107,7 @@ fn read_sequence(edit rest: List<Char>) -> List<Wording>? {
   var found: List<Wording> = [[""]]
   while rest.last() is not some('|' | ')' | ']') and rest.pop() is some(char) {
     if char is '(' | '[' {
-      choices = try read_group(char, edit rest)
+      choices = try read_bracket(char, edit rest)
       found = found.flat_map(start => choices.map(choice => start + choice + [Text("")]))
       continue
     }
@@ -120,7 +120,7 @@ fn read_sequence(edit rest: List<Char>) -> List<Wording>? {
   found
 }
 
-fn read_group(opener: Char, edit rest: List<Char>) -> List<Wording>? {
+fn read_bracket(opener: Char, edit rest: List<Char>) -> List<Wording>? {
   var choices = try read_sequence(edit rest), marks = "{opener}{try rest.pop()}"
   while marks.ends_with("|") {
     choices.append(try read_sequence(edit rest))
