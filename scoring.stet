@@ -10,8 +10,9 @@
 
 pub module
 
-part reference, notation, ignoring, counts, alignment, search, pairing, grade, overlap, resampling
-part luck, verdict, comparison, groups, grouped_comparison, report, wording
+part reference, notation, scan, builder, splitting, ignoring, wording
+part counts, alignment, search, pairing, grade, overlap, groups
+part resampling, luck, verdict, comparison, grouped_comparison, report
 part proofs/reference, proofs/builder, proofs/scan, proofs/layout, proofs/grammar, proofs/search
 part proofs/pairing, proofs/resampling, proofs/groups, proofs/ignoring
 
