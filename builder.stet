@@ -128,15 +128,17 @@ fn Builder.add_character(edit self, char: Char) {
 fn Builder.add_punctuation(edit self, char: Char) {
   token = "{@ignoring.fold(char)}"
   continued = @follow(@ends.continued, token)
-  start = match char {
-    '–' => @word_start(@ends, none)
-    '.' => @word_start(@ends, @ends.before_point)
-    else => none
-  }
-
-  before_digit = @follow(start, token)
-  before_point = if char == '–' { before_digit } else { none }
+  before_digit = @add_number_mark(char, token)
+  before_point = if can_precede(char, '.') { before_digit } else { none }
   @ends = Ends { ..@ends, continued, before_digit, before_point }
+}
+
+// Returns a node for the readings that would keep this mark if a digit came next. `starts_number`
+// looks ahead instead, but here what's next can differ from one reading to another.
+fn Builder.add_number_mark(edit self, char: Char, token: Str) -> Size? {
+  if not can_precede(char, '0') { return none }
+  start = @word_start(@ends, if char == '.' { @ends.before_point } else { none })
+  @follow(start, token)
 }
 
 // Returns the node that a new word is built on, which is `marked` if there is one. A space only

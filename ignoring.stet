@@ -81,13 +81,23 @@ fn Ignoring.trim(self, word: Str) -> Str {
   core
 }
 
-// Whether this character and the text after it begin with a digit's ".", "–" or "–.".
+// A number keeps the "–.", "–" or "." that it starts with. So a mark at a word's start stays if it
+// can precede the next character, and that's a digit or a mark that stays. `starts_number` applies
+// this to plain text, and `Builder.add_number_mark` to a graph, where the next isn't known yet.
+table can_precede(mark: Char, next: Char) -> Bool {
+  '–' or '.' | '0'..='9' => true
+  '–'        | '.'       => true
+  _          | _         => false
+}
+
+// Whether this character is one of the marks of a number in the text after it.
 fn starts_number(first: Char, after: Str) -> Bool {
   claim result == starts_with_marked_number([first] + chars_of(after))
 
-  var rest = after, next = rest.next_char()
-  if first == '–' and next is some('.') { next = rest.next_char() }
-  first is '–' | '.' and next is some('0'..='9')
+  var rest = after
+  second = rest.next_char() else return false
+  can_precede(first, second)
+    and (second.is_digit() or (rest.next_char() is some(third) and can_precede(second, third)))
 }
 
 fn take_last(edit text: Str) -> Char? {

@@ -48,35 +48,28 @@ pub fn characters(text: Str, ignoring: Ignoring = Ignoring {}) -> List<Text> {
 
   // The tokens after the first `kept` are punctuation, which goes if its word ends there.
   var tokens = List<Text>(), kept: Size = 0, is_in_word = false
-  var last_two = (Char(' '), Char(' '))
+  var rest = text
   spec var done: [Char] = []
-  for char in text.chars {
-    invariant done + chars_of(_rest) == chars_of(text)
-    invariant kept <= tokens.size and tokens[..kept] == ignoring.tokens_left(done, :character)
-    invariant tokens == ignoring.tokens_if_continued(done)
-    invariant is_in_word == ignoring.has_begun_word(done)
-    invariant last_two == last_two_of(done)
+  while rest.next_char() is some(char) {
+    invariant done + chars_of(rest) == chars_of(text)
+    invariant kept <= tokens.size
+    invariant ignoring.has_split(done, next_in(chars_of(rest)), tokens, kept, is_in_word)
 
     proof character_is_added(ignoring, done, char)
+    proof if ignoring.trims(char) and not char.is_space() { mark_is_added(ignoring, done, char) }
+    prove is_punctuation('.') and is_punctuation('–')
     spec done = done + [char]
     if char.is_space() {
       tokens.truncate(kept)
       is_in_word = false
-    } else if not ignoring.trims(char) {
+    } else if not ignoring.trims(char) or (not is_in_word and starts_number(char, rest)) {
       if not is_in_word and not tokens.is_empty() { tokens.push(" ") }
-      if not is_in_word and char.is_digit() {
-        if last_two is ('–', '.') | (_, '–') { tokens.push("–") }
-        if last_two.1 == '.' { tokens.push(".") }
-      }
-
       tokens.push("{ignoring.fold(char)}")
       kept = tokens.size
       is_in_word = true
     } else if is_in_word {
       tokens.push("{ignoring.fold(char)}")
     }
-
-    last_two = (last_two.1, char)
   }
 
   tokens.truncate(kept)

@@ -121,7 +121,34 @@ spec fn Ignoring.tokens_before(self, wording: [Char], next: Next) -> [[u8]] {
   }
 }
 
-// What one more punctuation mark does to those.
+spec fn next_in(rest: [Char]) -> Next {
+  match rest {
+    ['.', '0'..='9', ..] => :point
+    [first, ..] => next_of(first)
+    else => :letter
+  }
+}
+
+// What `characters` has made of the text that's done. It looks ahead, so it keeps a number's marks
+// before it reaches the digit.
+spec fn Ignoring.has_split(
+  self,
+  done: [Char],
+  next: Next,
+  tokens: [[u8]],
+  kept: Int,
+  is_in_word: Bool,
+) -> Bool {
+  is_in_marks =
+    not @has_begun_word(done) and (next, last_two_of(done).1) is (:digit, '–' | '.') | (:point, '–')
+  if is_in_marks { return is_in_word and tokens == @tokens_before(done, next) }
+  is_in_word == @has_begun_word(done)
+    and tokens == @tokens_if_continued(done)
+    and 0 <= kept <= tokens.size
+    and tokens[..kept] == @tokens_left(done, :character)
+}
+
+// What one more punctuation mark does to `tokens_before`.
 spec fn Ignoring.adds_mark(self, wording: [Char], char: Char) -> Bool {
   longer = wording + [char]
   plain = @tokens_before(wording, :letter)
