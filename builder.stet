@@ -84,12 +84,12 @@ fn Builder.add_piece(edit self, piece: Piece, at: Size, unit: Unit, state: Proof
 fn Builder.add_word(edit self, word: Str, at: Size) fails NotationError {
   if @ends.touching is not none { fail NotationError { fault: :split_word, at } }
   token = @ignoring.word_left(word)
+  from = @join_all(@ends)
   if token.is_empty() {
     // The word disappears, but another still can't touch it.
-    end = @join_all(@ends)
-    @ends = Ends { touching: end, continued: end }
+    @ends = Ends { touching: from, continued: from }
   } else {
-    @add_token(token)
+    @add_token(from, token)
   }
 }
 
@@ -119,9 +119,10 @@ fn Builder.add_characters(edit self, letters: Str, state: ProofOnly<Expansion>) 
 fn Builder.add_character(edit self, char: Char) {
   if @ignoring.trims(char) { return @add_punctuation(char) }
 
+  // The character starts a word in some readings, and goes on with one in the rest.
   start = @word_start(@ends, if char.is_digit() { @ends.before_digit } else { none })
-  @ends = Ends { empty: start, touching: @ends.continued }
-  @add_token("{@ignoring.fold(char)}")
+  from = @join(start, @ends.continued) else panic("every text has a reading")
+  @add_token(from, "{@ignoring.fold(char)}")
 }
 
 // Punctuation is kept only inside a word, or at the start of a number.
@@ -157,18 +158,16 @@ fn Builder.word_start(edit self, ends: Ends, marked: Size?) -> Size? {
   @join(ends.empty, spaced)
 }
 
-// Adds a token to the end of every reading.
-fn Builder.add_token(edit self, take token: Text) {
+// The readings so far become those of the node `from`, each followed by the token.
+fn Builder.add_token(edit self, from: Size, take token: Text) {
   claim extends(old @nodes, @nodes) and @ends.are_touching(@nodes)
-  claim if (old @ends).are_in(old @nodes) {
+  claim if from < old @nodes.size {
     every tokens: List<Text> {
       node_reads(@nodes, @ends.touching, tokens)
-        == (ends_with_token(tokens, token)
-          and (old @ends).read(old @nodes, tokens[..tokens.size - 1]))
+        == (ends_with_token(tokens, token) and reads(old @nodes, from, tokens[..tokens.size - 1]))
     }
   }
 
-  from = @join_all(@ends)
   end = @add(:token(from, token))
   @ends = Ends { touching: end, continued: end }
 }
