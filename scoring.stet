@@ -10,7 +10,7 @@
 
 pub module
 
-part reference, notation, scan, builder, splitting, ignoring, wording
+part reference, notation, scan, builder, splitting, ignoring, wording, tokens
 part counts, alignment, search, pairing, grade, overlap, groups
 part resampling, luck, verdict, comparison, grouped_comparison, report
 part proofs/reference, proofs/builder, proofs/scan, proofs/layout, proofs/grammar, proofs/search

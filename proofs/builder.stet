@@ -174,12 +174,6 @@ proof fn space_gives(ignoring: Ignoring, wordings: [[Char]], unit: Unit, tokens:
       or ignoring.gives(wordings, unit, :spaced, tokens))
 }
 
-spec fn is_word(chars: [Char]) -> Bool {
-  chars.size > 0 and every char in chars { not char.is_space() }
-}
-
-spec fn bytes_of(chars: [Char]) -> [u8] { chars.flat_map(char => "{char}".bytes) }
-
 proof fn chars_spell_text(text: Str) {
   require fits(text)
   claim bytes_of(chars_of(text)) == text.bytes

@@ -1,10 +1,6 @@
-// Why trimming one word at a time leaves what wording.stet says. None of this is compiled.
+// Why trimming one word at a time leaves what tokens.stet says. None of this is compiled.
 
 part of scoring
-
-spec fn has_no_space(chars: [Char]) -> Bool {
-  every char in chars { not char.is_space() }
-}
 
 // The token for a word that's been trimmed.
 spec fn Ignoring.spelling(self, chars: [Char]) -> [u8] { bytes_of(chars.map(char => @fold(char))) }

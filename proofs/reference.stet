@@ -2,11 +2,6 @@
 
 part of scoring
 
-// A proof's texts can be of any size, but a program's all fit. A lemma or a spec function that
-// gives one to code has to require this. Stet infers it here, but not when it proves the package in
-// a caller, so only slow/callers.sh notices if it's left out.
-spec fn fits(text: [u8]) -> Bool { text.size <= Size.max_items() }
-
 spec fn all_fit(texts: [[u8]]) -> Bool {
   every text in texts { fits(text) }
 }
