@@ -174,23 +174,6 @@ proof fn space_gives(ignoring: Ignoring, wordings: [[Char]], unit: Unit, tokens:
       or ignoring.gives(wordings, unit, :spaced, tokens))
 }
 
-proof fn chars_spell_text(text: Str) {
-  require fits(text)
-  claim bytes_of(chars_of(text)) == text.bytes
-
-  spelling_decodes(chars_of(text))
-  codes_decide_chars(text, [])
-  utf8_back(bytes_of(chars_of(text)), text.bytes)
-}
-
-proof fn word_is_one_token(wording: [Char], word: [Char], ignoring: Ignoring) {
-  require is_word(word), not ends_in_letter(wording)
-  claim tokens_of(wording + word, :word, ignoring)
-    == tokens_of(wording, :word, ignoring) + [ignoring.spelling(word)]
-
-  if word.size > 1 { word_is_one_token(wording, word[..word.size - 1], ignoring) }
-}
-
 proof fn word_gives(ignoring: Ignoring, wordings: [[Char]], word: [Char], tokens: [[u8]]) {
   spec longer = followed_by(wordings, word)
   spec token = ignoring.spelling(ignoring.trimmed(word))

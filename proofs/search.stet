@@ -6,6 +6,10 @@
 
 part of scoring
 
+spec fn all_fit(texts: [[u8]]) -> Bool {
+  every text in texts { fits(text) }
+}
+
 spec fn is_graph(nodes: [Node]) -> Bool {
   every at, node in nodes {
     match node {
