@@ -1,4 +1,5 @@
 import random
+import ./tests/helpers { TwoSystems, wordy_against_terse }
 import ./tests/model { Phrase, Word, best_tally, expand, spell, write }
 
 type Errors = Int where 0 <= it <= 3
@@ -69,26 +70,18 @@ test "making more errors doesn't earn a win that the optional words couldn't" {
   expect compare(references, terse, wordy).verdict() == :too_few_items
 }
 
-// The first system says the optional words, and has 0, 1 or 2 errors on an item. The second leaves
-// them out, and has one error on each.
-fn wordy_against_terse(with_none: Size, with_one: Size, with_two: Size) -> Comparison {
-  wordy = List.filled(with_one, words("um you know a b c x"))
-    + List.filled(with_none, words("um you know a b c d"))
-    + List.filled(with_two, words("um you know a b x x"))
-  references = List.filled(wordy.size, Reference.words("(um) (you know) a b c d"))
-  compare(references, wordy, List.filled(wordy.size, words("a b c x")))
-}
-
 test "a lower rate doesn't win with more errors, as many, or a lucky few less" {
   (with_none, with_two, errors) = each((6, 14, 108), (10, 10, 100), (11, 9, 98))
-  result = wordy_against_terse(with_none, 80, with_two)
+  TwoSystems { references, wordy, terse } = wordy_against_terse(with_none, 80, with_two)
+  result = compare(references, wordy, terse)
   expect result.first.counts.errors() == errors and result.second.counts.errors() == 100
   expect result.first.error_rate() == F64(errors) / 700.0 and result.second.error_rate() == 0.25
   expect result.interval.high < 0.0 and result.verdict() == :too_close
 }
 
 test "a lower rate doesn't win with reliably more errors" {
-  result = wordy_against_terse(6, 64, 30)
+  TwoSystems { references, wordy, terse } = wordy_against_terse(6, 64, 30)
+  result = compare(references, wordy, terse)
   expect result.interval.high < 0.0 and result.verdict() == :too_close
 }
 
@@ -165,18 +158,21 @@ test "a comparison is the model's, at any settings" (
   expect result.differing_items == gaps.count(gap => gap != 0)
 }
 
-// One system's answer to "(um) (you know) a b c".
-type Answer { errors: Errors, is_wordy: Bool }
+// One system's transcript of "(um) (you know) a b c".
+type Transcript { errors: Errors, is_wordy: Bool }
 
-fn Answer.output(self) -> List<Text> {
+fn Transcript.output(self) -> List<Text> {
   words("um you know ".repeat(Int(@is_wordy)) + ["a b c", "a b z", "a y z", "x y z"][@errors])
 }
 
-fn compared_answers(answers: [(Answer, Answer)], resampling: Resampling) -> Comparison {
+fn compared_transcripts(
+  transcripts: [(Transcript, Transcript)],
+  resampling: Resampling,
+) -> Comparison {
   compare(
-    List.filled(answers.size, Reference.words("(um) (you know) a b c")),
-    answers.map(item => item.0.output()),
-    answers.map(item => item.1.output()),
+    List.filled(transcripts.size, Reference.words("(um) (you know) a b c")),
+    transcripts.map(item => item.0.output()),
+    transcripts.map(item => item.1.output()),
     resampling,
   )
 }
@@ -185,16 +181,16 @@ fn compared_answers(answers: [(Answer, Answer)], resampling: Resampling) -> Comp
 type RunLength = Int where 0 <= it <= 4
 
 test "on a small collection, the verdict is the model's, at any settings" (
-  runs: [(Answer, Answer, RunLength); 4],
+  runs: [(Transcript, Transcript, RunLength); 4],
   confidence: Percent,
   seed: Int,
 ) {
-  answers = runs.flat_map(run => List.filled(run.2, (run.0, run.1)))
-  result = compared_answers(answers, Resampling { ..quick, confidence, seed })
+  transcripts = runs.flat_map(run => List.filled(run.2, (run.0, run.1)))
+  result = compared_transcripts(transcripts, Resampling { ..quick, confidence, seed })
   is_first = result.difference() < 0.0
 
   // The system with the lower rate comes first in each pair.
-  errors = answers.map(((a, b)) => {
+  errors = transcripts.map(((a, b)) => {
     if is_first { (Int(a.errors), Int(b.errors)) } else { (Int(b.errors), Int(a.errors)) }
   })
 
@@ -245,13 +241,13 @@ test "neither optional words nor a small collection give equally good systems mo
   (size, is_wordy) = each((10, false), (10, true), (40, true))
   var rng = random.new(7), winners = 0
   for seed in 0..1000 {
-    var answers = List<(Answer, Answer)>()
+    var transcripts = List<(Transcript, Transcript)>()
     for _ in 0..size {
-      first = Answer { errors: rng.below(4), is_wordy }
-      answers.push((first, Answer { errors: rng.below(4), is_wordy: false }))
+      first = Transcript { errors: rng.below(4), is_wordy }
+      transcripts.push((first, Transcript { errors: rng.below(4), is_wordy: false }))
     }
 
-    verdict = compared_answers(answers, Resampling { ..quick, seed }).verdict()
+    verdict = compared_transcripts(transcripts, Resampling { ..quick, seed }).verdict()
     if verdict is :first_wins | :second_wins { winners += 1 }
   }
 

@@ -1,8 +1,10 @@
 import random
-import ./tests/helpers { Answers, compared_by_group, dealt_into, for_first, for_second }
+import ./tests/helpers {
+  NamedOutputs, TwoSystems, compared_by_group, dealt_into, for_first, for_second,
+}
 import ./tests/model { Phrase, Speaker, Word, best_tally, expand, spell, write }
 
-fn ungrouped(items: [Answers], resampling: Resampling = Resampling {}) -> Comparison {
+fn ungrouped(items: [NamedOutputs], resampling: Resampling = Resampling {}) -> Comparison {
   compare(
     List.filled(items.size, Reference.words("a b")),
     items.map(item => words(item.first)),
@@ -11,8 +13,8 @@ fn ungrouped(items: [Answers], resampling: Resampling = Resampling {}) -> Compar
   )
 }
 
-fn renamed(items: [Answers], name_at: fn(Int) -> Text) -> List<Answers> {
-  List.filled_by(items.size, at => Answers { ..items[at], name: name_at(at) })
+fn renamed(items: [NamedOutputs], name_at: fn(Int) -> Text) -> List<NamedOutputs> {
+  List.filled_by(items.size, at => NamedOutputs { ..items[at], name: name_at(at) })
 }
 
 test "a lead on six groups wins at 95%" {
@@ -34,7 +36,7 @@ test "a lead of seven groups to one is luck 7.03% of the time" {
 }
 
 // Six groups have one item for the first system, and twenty have one for each.
-fn mostly_tied() -> List<Answers> {
+fn mostly_tied() -> List<NamedOutputs> {
   List.filled_by(6, at => for_first("alone {at}")) + List.filled_by(40, at => if at % 2 == 0 {
     for_first("{at / 2}")
   } else {
@@ -69,10 +71,10 @@ test "a large group weighs more, and is listed by its difference" {
 }
 
 // A group of one item. For each system, it gives a number of wrong words, and of words in all.
-data Tallied { name: Text, first: (Int, Int), second: (Int, Int) }
+data GroupRates { name: Text, first: (Int, Int), second: (Int, Int) }
 
 // Each system has an alternative of its own, so that their readings can differ in length.
-fn compared_tallies(items: [Tallied]) -> GroupedComparison {
+fn compared_rates(items: [GroupRates]) -> GroupedComparison {
   compare_by_group(
     items.map(
       item => Reference.words("[{"a ".repeat(item.first.1)}|{"b ".repeat(item.second.1)}]")
@@ -87,9 +89,9 @@ fn compared_tallies(items: [Tallied]) -> GroupedComparison {
 }
 
 test "groups with the same difference are listed by name, though their floats differ" {
-  result = compared_tallies([
-    Tallied { name: "bo", first: (3, 10), second: (2, 10) },
-    Tallied { name: "ann", first: (1, 10), second: (0, 10) },
+  result = compared_rates([
+    GroupRates { name: "bo", first: (3, 10), second: (2, 10) },
+    GroupRates { name: "ann", first: (1, 10), second: (0, 10) },
   ])
 
   expect result.groups.map(group => group.name) == ["ann", "bo"]
@@ -213,21 +215,17 @@ test "groups of all small rates are listed by exact difference, and then by name
     for errors in 0..length { rates.push((errors, length)) }
   }
 
-  var rng = random.new(seed), items = List<Tallied>()
+  var rng = random.new(seed), items = List<GroupRates>()
   for at in 0..50 {
     (first, second) = (rates[rng.below(rates.size)], rates[rng.below(rates.size)])
-    items.push(Tallied { name: "{rng.below(100)} {at}", first, second })
+    items.push(GroupRates { name: "{rng.below(100)} {at}", first, second })
   }
 
-  expect is_in_order(compared_tallies(items).groups)
+  expect is_in_order(compared_rates(items).groups)
 }
 
 test "a lower rate doesn't win with more errors, even on enough groups" {
-  references = List.filled(100, Reference.words("(um) (you know) a b c d"))
-  wordy = List.filled(12, words("um you know a b c d"))
-    + List.filled(60, words("um you know a b c x"))
-    + List.filled(28, words("um you know a b x x"))
-  terse = List.filled(100, words("a b c x"))
+  TwoSystems { references, wordy, terse } = helpers.wordy_against_terse(12, 60, 28)
   result = compare_by_group(references, terse, wordy, List.filled_by(100, at => "{at / 2}"))
   expect result.second_groups_ahead == 6 and result.interval.low > 0.0
   expect result.verdict() == :too_close
@@ -240,13 +238,13 @@ test "the second system wins on the same terms as the first" {
 }
 
 // A speaker's sentences, on which each system has a rate of its own.
-fn speaker(name: Str, edit rng: random.Rng) -> List<Answers> {
+fn speaker(name: Str, edit rng: random.Rng) -> List<NamedOutputs> {
   (first, second) = (rng.below(60), rng.below(60))
-  var items = List<Answers>()
+  var items = List<NamedOutputs>()
   for _ in 0..30 {
     first_output = if rng.below(100) < first { "a x" } else { "a b" }
     second_output = if rng.below(100) < second { "a x" } else { "a b" }
-    items.push(Answers { name, first: first_output, second: second_output })
+    items.push(NamedOutputs { name, first: first_output, second: second_output })
   }
 
   items
@@ -255,7 +253,7 @@ fn speaker(name: Str, edit rng: random.Rng) -> List<Answers> {
 test "equally good systems whose rates vary by speaker seldom get a winner across speakers" {
   var rng = random.new(7), by_group = 0, by_item = 0
   for seed in 0..200 {
-    var items = List<Answers>()
+    var items = List<NamedOutputs>()
     for number in 0..20 { items.append(speaker("{number}", edit rng)) }
     resampling = Resampling { draws: 200, seed }
     if compared_by_group(items, resampling).verdict() is :first_wins | :second_wins {

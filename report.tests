@@ -1,5 +1,6 @@
 import ./tests/helpers {
-  compared_by_group, dealt_into, for_first, for_second, graded, graded_by_group, speakers,
+  TwoSystems, compared_by_group, dealt_into, for_first, for_second, graded, graded_by_group,
+  speakers,
 }
 
 test "a grade's report has its figures and its commonest mistakes" {
@@ -82,11 +83,7 @@ test "a comparison's report opens with the verdict" {
 }
 
 test "where the errors don't confirm a lower rate, the report gives that system's total first" {
-  references = List.filled(100, Reference.words("(um) (you know) a b c d"))
-  terse = List.filled(100, words("a b c x"))
-  wordy = List.filled(80, words("um you know a b c x"))
-    + List.filled(6, words("um you know a b c d"))
-    + List.filled(14, words("um you know a b x x"))
+  TwoSystems { references, wordy, terse } = helpers.wordy_against_terse(6, 80, 14)
   line = "No winner: A made 108 errors and B made 100, which doesn't confirm A's lower rate."
   expect compare(references, wordy, terse).report().lines()[0] == line
   expect compare(references, terse, wordy).report("B", "A").lines()[0] == line
@@ -410,8 +407,12 @@ test "where the groups don't confirm a lower rate, the report says how many ther
 }
 
 test "tied groups are counted too, and a large number has no commas" {
-  tied =
-    List.filled_by(992, at => helpers.Answers { name: "tie {at}", first: "a b", second: "a b" })
+  tied = List.filled_by(992, at => helpers.NamedOutputs {
+    name: "tie {at}",
+    first: "a b",
+    second: "a b",
+  })
+
   result = compared_by_group(helpers.seven_groups_to_one() + tied, Resampling {
     confidence: 93,
     draws: 2000,

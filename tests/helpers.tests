@@ -25,13 +25,13 @@ pub fn speakers() -> GroupedGrade {
 }
 
 // An item of the group `name`, with two systems' outputs for the reference "a b".
-pub data Answers { name: Text, first: Text, second: Text }
+pub data NamedOutputs { name: Text, first: Text, second: Text }
 
-pub fn for_first(name: Str) -> Answers { Answers { name, first: "a b", second: "a x" } }
-pub fn for_second(name: Str) -> Answers { Answers { name, first: "a x", second: "a b" } }
+pub fn for_first(name: Str) -> NamedOutputs { NamedOutputs { name, first: "a b", second: "a x" } }
+pub fn for_second(name: Str) -> NamedOutputs { NamedOutputs { name, first: "a x", second: "a b" } }
 
 pub fn compared_by_group(
-  items: [Answers],
+  items: [NamedOutputs],
   resampling: Resampling = Resampling {},
 ) -> GroupedComparison {
   scoring.compare_by_group(
@@ -44,16 +44,35 @@ pub fn compared_by_group(
 }
 
 // 120 items that are all for the first system, dealt in turn into groups.
-pub fn dealt_into(groups: Size) -> List<Answers> {
+pub fn dealt_into(groups: Size) -> List<NamedOutputs> {
   List.filled_by(120, at => for_first("{at % groups}"))
 }
 
 // Seven groups of ten items for the first system, and one for the second.
-pub fn seven_groups_to_one() -> List<Answers> {
+pub fn seven_groups_to_one() -> List<NamedOutputs> {
   List.filled_by(80, at => if at < 70 { for_first("{at / 10}") } else { for_second("7") })
 }
 
 // The first system gets all of a small group wrong, and all of a large one right.
-pub fn small_and_large() -> List<Answers> {
-  [Answers { name: "ann", first: "x x", second: "a b" }] + List.filled(9, for_first("bo"))
+pub fn small_and_large() -> List<NamedOutputs> {
+  [NamedOutputs { name: "ann", first: "x x", second: "a b" }] + List.filled(9, for_first("bo"))
+}
+
+pub data TwoSystems {
+  references: List<Reference>,
+  wordy: List<List<Text>>,
+  terse: List<List<Text>>,
+}
+
+// The wordy system says the optional words, and has no error, one or two on these numbers of items.
+// The terse one leaves them out, and has one error on each.
+pub fn wordy_against_terse(with_none: Size, with_one: Size, with_two: Size) -> TwoSystems {
+  wordy = List.filled(with_none, scoring.words("um you know a b c d"))
+    + List.filled(with_one, scoring.words("um you know a b c x"))
+    + List.filled(with_two, scoring.words("um you know a b x x"))
+  TwoSystems {
+    references: List.filled(wordy.size, Reference.words("(um) (you know) a b c d")),
+    terse: List.filled(wordy.size, scoring.words("a b c x")),
+    wordy,
+  }
 }
