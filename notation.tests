@@ -1,14 +1,15 @@
 import ./tests/model { Phrase, expand, write }
 import ./tests/notation_model { Draft, Space, split_characters, split_words, without, write_draft }
 
-// Lists the graph's readings, with a slash between tokens.
+// Lists the graph's readings, with a slash between tokens. Each node lists a reading just once, or
+// the copies could double at every bracket.
 fn Reference.readings(self) -> Set<Text> {
   var sets = List<List<List<Text>>>()
   for node in @nodes {
     sets.push(match node {
       :start => [[]]
       :token(from, token) => sets[from].map(reading => reading + [token])
-      :either(left, right) => sets[left] + sets[right]
+      :either(left, right) => Set.of(sets[left] + sets[right]).keys()
     })
   }
 
@@ -79,6 +80,10 @@ test "a label in brackets is refused with advice, at its place in bytes" {
 test "deep nesting doesn't overflow the stack" {
   depth = 100_000
   expect has_readings(Reference.words("(".repeat(depth) + "a" + ")".repeat(depth)), ["a", ""])
+}
+
+test "a reading that can be reached in 2^100 ways is still one reading" {
+  expect has_readings(Reference.words("[a | a] ".repeat(100)), ["a/".repeat(99) + "a"])
 }
 
 test "a written reference has the readings that the model lists" (phrase: Phrase) {
@@ -194,50 +199,45 @@ fn can_be_blamed(fault: Fault, byte: u8) -> Bool {
   }
 }
 
-test "drawn text is read as the model reads it" (draft: Draft, unit: Unit) {
+test "whatever is ignored, drawn text is read as the model reads it" (
+  draft: Draft,
+  unit: Unit,
+  drawn: Ignoring,
+) {
   text = write_draft(draft)
   expect Reference.characters(text) succeeds
-  expect agrees_with_model(text, unit)
+  for ignoring in [Ignoring {}, drawn] { expect agrees_with_model(text, unit, ignoring) }
+}
+
+// Tries every text of one to `longest` characters from the alphabet, and returns the first three of
+// the shortest that aren't right.
+fn wrong_texts(alphabet: Str, longest: Size, is_right: fn(Text) -> Bool) -> List<Text> {
+  var texts: List<Text> = [""]
+  for _ in 0..longest {
+    texts = texts.flat_map(text => alphabet.char_list().map(char => "{text}{char}"))
+    wrong = texts.filter(text => not is_right(text))
+    if not wrong.is_empty() { return wrong.first_items(3) }
+  }
+
+  []
 }
 
 test "every text of up to five characters is read or refused as the model says" {
   unit = each(Unit.all)
-  var texts: List<Text> = [""]
-  for _ in 0..5 {
-    texts = texts.flat_map(text => `é ()[]|\`.char_list().map(char => "{text}{char}"))
-    expect texts.filter(text => not agrees_with_model(text, unit)).first_items(3) == []
-  }
+  expect wrong_texts(`é ()[]|\`, 5, text => agrees_with_model(text, unit)) == []
 }
 
 test "every choice of up to seven letters, spaces, bars and backslashes is read as the model says" {
   unit = each(Unit.all)
-  var texts: List<Text> = [""]
-  for _ in 0..7 {
-    texts = texts.flat_map(text => `a |\`.char_list().map(char => "{text}{char}"))
-    expect texts.filter(text => not agrees_with_model("x[{text}]y", unit)).first_items(3) == []
-  }
-}
-
-test "whatever is ignored, drawn text is read as the model reads it" (
-  draft: Draft,
-  unit: Unit,
-  ignoring: Ignoring,
-) {
-  expect agrees_with_model(write_draft(draft), unit, ignoring)
+  expect wrong_texts(`a |\`, 7, text => agrees_with_model("x[{text}]y", unit)) == []
 }
 
 test "with both ignored, every short text is read or refused as the model says" {
   unit = each(Unit.all)
   (before, alphabet, after) = each(("", `É. ()\`, ""), ("[", "A. |", "]"), ("x,[", "A. |", "]!y"))
-  var texts: List<Text> = [""]
-  for _ in 0..6 {
-    texts = texts.flat_map(text => alphabet.char_list().map(char => "{text}{char}"))
-    wrong = texts.filter(text => {
-      not agrees_with_model(before + text + after, unit, Ignoring { case: true, punctuation: true })
-    })
-
-    expect wrong.first_items(3) == []
-  }
+  both = Ignoring { case: true, punctuation: true }
+  expect wrong_texts(alphabet, 6, text => agrees_with_model(before + text + after, unit, both))
+    == []
 }
 
 test "every short text of digits, points and dashes is read and split as the model says" {
@@ -249,18 +249,15 @@ test "every short text of digits, points and dashes is read and split as the mod
     ("[–|a|.][", "5.–, |", "](,)5"),
   )
 
-  var texts: List<Text> = [""]
-  for _ in 0..5 {
-    texts = texts.flat_map(text => alphabet.char_list().map(char => "{text}{char}"))
-    wrong = texts.map(text => before + text + after).filter(text => {
-      left = without(text, false, true)
-      words(text, ignoring) != split_words(left)
-        or characters(text, ignoring) != split_characters(left)
-        or not Unit.all.all(unit => agrees_with_model(text, unit, ignoring))
-    })
+  wrong = wrong_texts(alphabet, 5, middle => {
+    text = before + middle + after
+    left = without(text, false, true)
+    words(text, ignoring) == split_words(left)
+      and characters(text, ignoring) == split_characters(left)
+      and Unit.all.all(unit => agrees_with_model(text, unit, ignoring))
+  })
 
-    expect wrong.first_items(3) == []
-  }
+  expect wrong == []
 }
 
 test "only a point or an en dash before an ASCII digit is kept, in outputs and references alike" {
@@ -271,17 +268,6 @@ test "only a point or an en dash before an ASCII digit is kept, in outputs and r
   tokens = characters(text, ignoring)
   expect tokens.size == 16 and tokens.join("") == "–5 5 ٥ 1 –.1250‰"
   expect has_readings(Reference.characters(text, ignoring), [tokens.join("/")])
-}
-
-test "whatever is ignored, outputs are split as the model splits them" (
-  text: Text,
-  draft: Draft,
-  ignoring: Ignoring,
-) {
-  output = text + write_draft(draft)
-  left = without(output, ignoring.case, ignoring.punctuation)
-  expect words(output, ignoring) == split_words(left)
-  expect characters(output, ignoring) == split_characters(left)
 }
 
 fn readings_or_none(text: Str, unit: Unit) -> Set<Text>? {
@@ -301,12 +287,6 @@ test "spaces around its bar don't change a choice, wherever it stands" (
     expect readings_or_none(spaced, unit)
       == readings_or_none("{text[..at]}[grey|gray]{text[at..]}", unit)
   }
-}
-
-test "outputs are split as the model splits them" (text: Text, draft: Draft) {
-  output = text + write_draft(draft)
-  expect words(output) == split_words(output)
-  expect characters(output) == split_characters(output)
 }
 
 test "each kind of whitespace splits references and outputs alike" {
