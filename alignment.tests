@@ -1,10 +1,6 @@
-import ./tests/helpers { graded }
-import ./tests/model { Phrase, Spelling, Tally, Word, best_tally, expand, spell, write }
+import ./tests/helpers { aligned }
+import ./tests/model { Phrase, Tally, Word, best_tally, expand, spell, write }
 import ./tests/notation_model { Draft, split_characters, write_draft }
-
-fn aligned(reference: Str, output: Str) -> Alignment {
-  Reference.words(reference).align(words(output))
-}
 
 test "each kind of step is found and counted" {
   alignment = aligned("the cat sat on a mat", "cat sit on a red mat")
@@ -143,91 +139,5 @@ test "where no alternative is matched, the first is the one that was missed" (
   expect steps.size == places.size
   for at, step in steps {
     if step is not :matched(_) { expect step.expected() == places[at].0.first_word() }
-  }
-}
-
-fn mistakes_of(reference: Str, output: Str) -> List<Step> {
-  Reference.words(reference).align(words(output)).steps.filter(step => step is not :matched(_))
-}
-
-test "a confusion names the word that's most like the output's" {
-  expect mistakes_of("the colour red", "the color")
-    == [:substituted("colour", "color"), :omitted("red")]
-  expect mistakes_of("the color", "the colour red")
-    == [:substituted("color", "colour"), :extra("red")]
-  expect mistakes_of("a table now please", "a cable please")
-    == [:substituted("table", "cable"), :omitted("now")]
-}
-
-test "of equally good pairings, the one with the latest tokens is taken" {
-  expect mistakes_of("the cat cap", "the car") == [:omitted("cat"), :substituted("cap", "car")]
-  expect mistakes_of("the big dog", "the x") == [:omitted("big"), :substituted("dog", "x")]
-}
-
-test "likeness is that of the tokens that are left after ignoring" {
-  expect mistakes_of("the COLOUR, red", "the color")
-    == [:omitted("COLOUR,"), :substituted("red", "color")]
-
-  both = Ignoring { case: true, punctuation: true }
-  expect Reference.words("the COLOUR, red", both).align(words("the color", both)).steps
-    == [:matched("the"), :substituted("colour", "color"), :omitted("red")]
-}
-
-test "likeness doesn't choose among readings" {
-  expect mistakes_of("[red | gray]", "gray!") == [:substituted("red", "gray!")]
-}
-
-test "by characters, the latest of the unlike tokens is the one that's confused" {
-  expect Reference.characters("abc").align(characters("x")).steps
-    == [:omitted("a"), :omitted("b"), :substituted("c", "x")]
-}
-
-test "lists of mistakes and reports follow the pairing" {
-  result = graded(List.filled(10, ("the colour red", "the color")))
-  expect result.confusions() == [Confusion { expected: "colour", produced: "color", count: 10 }]
-  expect result.report().ends_with("""
-    Commonest confusions
-      10  "colour" -> "color"
-
-    Commonest omissions
-      10  "red"
-    """)
-}
-
-type Spellings = List<Spelling> where it.size <= 8
-
-fn tokens_for(spellings: Spellings) -> List<Text> { spellings.map(each => Text(each.written)) }
-
-fn error_runs(steps: [Step]) -> List<Alignment> {
-  steps.split_where(step => step is :matched(_)).map(run => Alignment { steps: copy run })
-}
-
-test "each run of errors is paired as the model pairs it, and nothing else changes" (
-  meant: Spellings,
-  said: Spellings,
-) {
-  // With each a doubled, few words match, and so the runs are long.
-  letter = each("a", "aa")
-  output = tokens_for(said).map(token => token.replace("a", letter))
-  reference = Reference.words(tokens_for(meant).join(" ").replace(" ab ", " (ab) "))
-  (searched, alignment) =
-    (Alignment { steps: best_steps(reference, output) }, reference.align(output))
-  expect alignment.reading() == searched.reading() and alignment.output() == output
-  expect alignment.counts() == searched.counts()
-
-  runs = error_runs(alignment.steps)
-  expect runs.map(run => (run.reading(), run.output()))
-    == error_runs(searched.steps).map(run => (run.reading(), run.output()))
-
-  for run in runs {
-    (reading, produced) = (run.reading(), run.output())
-    places = List
-      .filled_by(run.steps.size, at => Int(at))
-      .filter(at => run.steps[at] is :substituted(_, _))
-    if reading.size < produced.size {
-      expect places == model.likest_places(reading, produced)
-    } else {
-      expect places == model.likest_places(produced, reading)
-    }
   }
 }

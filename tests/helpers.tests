@@ -1,4 +1,9 @@
-import ../scoring { Grade, GroupedComparison, GroupedGrade, Reference, Resampling }
+import ../scoring { Alignment, Grade, GroupedComparison, GroupedGrade, Reference, Resampling }
+
+// Aligns an output with a reference, by words.
+pub fn aligned(reference: Str, output: Str) -> Alignment {
+  Reference.words(reference).align(scoring.words(output))
+}
 
 // Grades pairs of a reference and an output, by words.
 pub fn graded(items: [(Str, Str)]) -> Grade {
