@@ -59,7 +59,7 @@ fn likest_steps(reading: [Text], output: [Text]) -> List<Step> {
     invariant output_of(steps) == output[..if has_extras { at } else { done }]
 
     if done < few.size and is_paired[done][at - done] {
-      steps.push(if has_extras { pair(few[done], token) } else { pair(token, few[done]) })
+      steps.push(if has_extras { step_for(few[done], token) } else { step_for(token, few[done]) })
       done += 1
     } else {
       steps.push(if has_extras { :extra(token) } else { :omitted(token) })
@@ -80,19 +80,19 @@ fn best_pairs(few: [Text], many: [Text]) -> List<List<Bool>> {
   }
 
   spare = many.size - few.size
-  ids = TokenIds(many).of_output
+  var cache = LikenessCache(few, many), rows = List<List<Bool>>()
 
-  // An output that's stuck in a loop repeats its tokens, so a row compares each of them just once.
-  var known = List.filled(many.size, (-1, 0))
-  var totals = List.filled(spare + 1, 0), rows = List<List<Bool>>()
-  for at, token in reverse few {
-    var row = List.filled(spare + 1, false), best = -1
-    for skipped in reverse 0..spare + 1 {
-      id = ids[at + skipped]
-      if known[id].0 != at { known[id] = (at, likeness(token, many[id])) }
-      total = totals[skipped] + known[id].1
-      row[skipped] = skipped == spare or total > best
-      best = max(best, total)
+  // For each column, the most likeness that the rows below can add up to.
+  var totals = List.filled(spare + 1, 0)
+  for at in reverse 0..few.size {
+    // In the last column there's no token left to skip.
+    var row = List.filled(spare + 1, true)
+    var best = totals[spare] + cache.likeness(at, at + spare)
+    totals[spare] = best
+    for skipped in reverse 0..spare {
+      if_paired = totals[skipped] + cache.likeness(at, at + skipped)
+      row[skipped] = if_paired > best
+      best = max(best, if_paired)
       totals[skipped] = best
     }
 
@@ -101,6 +101,34 @@ fn best_pairs(few: [Text], many: [Text]) -> List<List<Bool>> {
 
   rows.reverse()
   rows
+}
+
+// An output that's stuck in a loop repeats its tokens, so each different token of `many` keeps its
+// latest comparison. A row of the table then compares it just once.
+type LikenessCache { few: [Text], many: [Text], ids: List<Int>, by_id: List<Compared> }
+
+// `with_token` is a place in `few`, or none before the first comparison.
+type Compared { with_token: Size? = none, likeness: Int = 0 }
+
+fn LikenessCache.new(few: [Text], many: [Text]) -> LikenessCache {
+  LikenessCache {
+    few,
+    many,
+    ids: TokenIds(many).in_order,
+    by_id: List.filled(many.size, Compared {}),
+  }
+}
+
+// The likeness of the tokens at these places in `few` and in `many`. It's inline since every cell
+// of the table asks for it.
+inline fn LikenessCache.likeness(edit self, in_few: Size, in_many: Size) -> Int {
+  id = @ids[in_many]
+  edit latest = @by_id[id]
+  if latest.with_token != in_few {
+    latest = Compared { with_token: in_few, likeness: likeness(@few[in_few], @many[id]) }
+  }
+
+  latest.likeness
 }
 
 // The characters that two tokens share at their starts, plus those that they share at their ends.

@@ -11,7 +11,7 @@
 pub module
 
 part reference, notation, scan, builder, splitting, ignoring, wording, tokens
-part counts, alignment, search, pairing, grade, overlap, groups
+part counts, alignment, search, pairing, token_ids, grade, overlap, groups
 part resampling, luck, verdict, comparison, grouped_comparison, report
 part proofs/reference, proofs/layout, proofs/grammar, proofs/scan, proofs/expansion
 part proofs/endings, proofs/nodes, proofs/builder, proofs/utf8, proofs/splitting, proofs/ignoring

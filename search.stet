@@ -88,7 +88,7 @@ fn best_moves(nodes: [Node], output: [Text], gains: Gains) -> List<List<Move>> {
 
     row = match node {
       :start => start_row(output.size)
-      :token(from, token) => token_row(scores[from], ids.find(token), ids.of_output, gains)
+      :token(from, token) => token_row(scores[from], ids.find(token), ids.in_order, gains)
       :either(left, right) => either_row(scores[left], scores[right], endings[left], endings[right])
     }
 
@@ -103,7 +103,7 @@ fn best_moves(nodes: [Node], output: [Text], gains: Gains) -> List<List<Move>> {
           at,
           scores[from],
           ids.find(token),
-          ids.of_output,
+          ids.in_order,
           row,
         )
         :either(_, _) => {}
@@ -218,7 +218,7 @@ fn trace_back(reference: Reference, output: [Text], moves: [List<Move>]) -> List
       }
       (:token(from, token), :pair) => {
         column -= 1
-        steps.push(pair(token, output[column]))
+        steps.push(step_for(token, output[column]))
         at = from
       }
       (:token(from, token), :omit) => {
@@ -234,24 +234,7 @@ fn trace_back(reference: Reference, output: [Text], moves: [List<Move>]) -> List
   steps
 }
 
-fn pair(expected: Text, produced: Text) -> Step {
+// The step that sets a token of the reading against one of the output.
+fn step_for(expected: Text, produced: Text) -> Step {
   if expected == produced { :matched(expected) } else { :substituted(expected, produced) }
 }
-
-// Numbers the output's tokens, so that the inner loop compares no text. A token's id is the place
-// where it first occurs.
-type TokenIds { by_token: Map<Text, Int>, of_output: List<Int> }
-
-fn TokenIds.new(output: [Text]) -> TokenIds {
-  claim result.of_output.size == output.size
-  claim every token, id in result.by_token { 0 <= id < output.size and output[id] == token }
-  claim every at, token in output { result.by_token.get(token) == result.of_output[at] }
-
-  var by_token = Map<Text, Int>(), of_output = List<Int>()
-  for at, token in output { of_output.push(by_token.get_or_insert(token, at)) }
-
-  TokenIds { by_token, of_output }
-}
-
-// A token that isn't in the output gets an id that matches nothing.
-fn TokenIds.find(self, token: Text) -> Int { @by_token.get(token) else -1 }
