@@ -31,6 +31,11 @@ test "of readings with as many errors, the longest is chosen" {
   expect aligned(each("[a | a b c]", "[a b c | a]"), "a b").reading() == ["a", "b", "c"]
 }
 
+test "an extra beside an optional word is taken for that word" {
+  expect aligned("(um) yes", "well yes").steps == [:substituted("um", "well"), :matched("yes")]
+  expect aligned("yes", "well yes").steps == [:extra("well"), :matched("yes")]
+}
+
 test "of alignments with as many errors and as long a reading, matches decide" {
   expect aligned("a b", "b c").counts() == Counts { matches: 1, omissions: 1, extras: 1 }
 }

@@ -14,14 +14,14 @@ stet add "$package" local/scoring > /dev/null
 
 failures=0
 
-# Proves and releases the program on standard input, whose output has to start with the line $2.
+# Proves and releases the program on standard input, whose output has to start with the lines $2.
 check() {
   cat > src/main.stet
   if ! { stet prove && stet release; } > "$work/log" 2>&1; then
     echo "FAILED: $1"
     cat "$work/log"
     failures=$((failures + 1))
-  elif [ "$(out/main | head -n 1)" != "$2" ]; then
+  elif [ "$(out/main | head -n "$(echo "$2" | wc -l)")" != "$2" ]; then
     echo "FAILED: $1 doesn't print $2"
     failures=$((failures + 1))
   else
@@ -67,13 +67,24 @@ check "a claim on each promise" "[0, 0, 1, 0, 6, 6, 0, 6]" << END
 $(sed 's#^import scoring#import local/scoring#' "$package/slow/promises.stet")
 END
 
-# An example has to print the same with the claim as without it.
+# Prints the $2th block of README.md that's in the language $1.
+readme_block() {
+  awk -v fence='```'"$1" -v wanted="$2" '
+    /^```/ { inside = ($0 == fence && ++seen == wanted); next }
+    inside' "$package/README.md"
+}
+
+# An example has to print what README.md shows below it, with the claim and without.
 for number in $(seq "$(grep -c '^```stet$' "$package/README.md")"); do
-  example=$(awk -v wanted="$number" '
-    /^```/ { inside = ($0 == "```stet" && ++seen == wanted); next }
-    inside' "$package/README.md")
+  example=$(readme_block stet "$number")
+  shown=$(readme_block text "$number")
   printf '%s\n' "$example" > src/main.stet
-  check "README.md's example $number" "$(stet run 2> /dev/null | sed -n 1p)" << END
+  if [ "$(stet run 2> /dev/null)" != "$shown" ]; then
+    echo "FAILED: README.md's example $number doesn't print what's shown"
+    failures=$((failures + 1))
+  fi
+
+  check "README.md's example $number" "$shown" << END
 $example
 $unrelated_claim
 END
